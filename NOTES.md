@@ -1,0 +1,45 @@
+# Notes
+
+## Open questions
+The brief is silent on these. Each says what the app does until the owner decides otherwise.
+
+- **Who is "the instructor" at a camp that has several?** Any of them. One server is one camp, and its instructors share all of its exercises and sheets.
+- **May students know the tolerance?** No. With it they could work out the suspects, or trim their figures until they just pass. An instructor who wants it known can write it in the exercise's instructions.
+- **Is a tolerance a distance, or a share of the loop's length?** Either, as the instructor chooses for each exercise.
+- **Is a pace one step or two?** Whichever the student counted. Their stride is the distance, in meters, that one such pace covers.
+- **What if a leg was left out, or the stride was wrong?** The instructor returns every leg, and the student may then change the whole sheet.
+
+## Rules that always hold
+Who may see and do what:
+1. A visitor sees nothing of the camp until they sign in.
+2. A student sees the exercises and their own sheets, and nobody else's.
+3. Only instructors see suspects and tolerances. Nothing that a student is sent depends on either.
+4. Only instructors set, change or delete an exercise or its tolerance.
+5. Only its student hands in a version of a sheet.
+6. Only instructors accept a sheet or return its legs, in their own name, and never on a sheet of their own.
+
+Suspects:
+
+7. A leg is a suspect exactly when the gap is over the tolerance, and reversing that leg's bearing alone brings it within.
+
+Sheets:
+
+8. Every version that's handed in is kept unchanged, and so is every decision.
+9. An exercise that has a sheet is never deleted.
+10. A decision is about the newest version. A return names at least one leg, and only legs that the version has.
+11. After some legs are returned, the student can change those legs and no other figure.
+12. An accepted sheet takes no more versions.
+
+## Other rules
+- Whoever creates an account is a student. An admin is an instructor who also gives out roles.
+- A bearing is an azimuth, such as 047.5, or a quadrant bearing, such as N47.5E, to a tenth of a degree. It's shown in the notation that it was written in, and 360 is 000. Declination turns the whole loop and leaves its gap the same size, so the app doesn't ask for it.
+- A loop has 3 to 60 legs, a leg has 1 to 9,999 whole paces, and a stride is 0.30 to 3.00 m.
+- A gap is measured to the nearest centimeter, and one that equals the tolerance is within it. As a percentage it's rounded up, so a gap that's over never looks as if it were within.
+- If several legs are suspects, all are named, starting with the one that leaves the smallest gap.
+- Suspects follow the tolerance as it is now, on old versions too. Changing it changes no decision.
+- A student may correct a sheet that's waiting, by handing in another version. Once it has 20 versions, they can only answer a return.
+- A leg that's walked again may come back with the same figures.
+- An instructor may accept a sheet that's over the tolerance, return legs that aren't suspects, and change a decision. The newest decision is the one that counts.
+- A version or a decision that's sent from an out-of-date screen is refused, and the person is shown what has changed.
+- A sheet is late if its first version came after the exercise's due time, as that is now. It's still taken.
+- A student who is made an instructor keeps their sheets, which only other instructors can review. They hand in no more.
