@@ -1,0 +1,60 @@
+// A paced loop, and how far it misses its start. The sums are in whole numbers, so the page and
+// the server always agree on them.
+import ./bearing { Azimuth, Bearing, full_turn, half_turn, quarter_turn }
+
+pub const min_legs = 3
+pub const max_legs = 60
+
+pub type Meters = Decimal(2)
+pub type Percent = Decimal(1)
+
+// The distance that one pace covers.
+pub type Stride = Meters where 0.30 <= it <= 3.00, "Enter a stride from 0.30 to 3.00 meters."
+pub type Paces = Int where 1 <= it <= 9_999, "Enter from 1 to 9,999 paces."
+
+pub data Leg { bearing: Bearing, paces: Paces }
+
+pub type Legs = List<Leg> where min_legs <= it.size <= max_legs, "A loop has from 3 to 60 legs."
+
+pub data Traverse { stride: Stride, legs: Legs }
+
+// A place or a move, in millionths of a pace.
+pub data Offset { east: Int = 0, north: Int = 0 }
+
+pub const one_pace = 1_000_000
+
+type Sine = Int where -one_pace <= it <= one_pace
+
+const sines: List<Sine> = List.filled_by(half_turn, angle => {
+  radians = (F64(angle) / 10.0).to_radians()
+  Sine((radians.sin() * F64(one_pace)).round().to_int() else never)
+})
+
+// The second half of the circle mirrors the first, so a leg and its reverse cancel exactly.
+fn sine(angle: Azimuth) -> Sine {
+  if angle < half_turn { sines[angle] } else { -sines[angle - half_turn] }
+}
+
+pub fn Leg.east(self) -> Int { @paces * sine(@bearing.azimuth) }
+pub fn Leg.north(self) -> Int { @paces * sine((@bearing.azimuth + quarter_turn) % full_turn) }
+
+pub fn Traverse.length(self) -> Meters { @stride * @legs.sum(leg => leg.paces) }
+
+// Where the last leg ends, as seen from the start.
+pub fn Traverse.end(self) -> Offset {
+  Offset { east: @legs.sum(leg => leg.east()), north: @legs.sum(leg => leg.north()) }
+}
+
+pub fn Traverse.gap(self) -> Meters { @end().distance(@stride) }
+
+// This rounds up, so that a gap that's over a tolerance never looks as if it were within it.
+pub fn Traverse.gap_percent(self) -> Percent {
+  Percent.units((@gap().units * 1_000).ceil_div(@length().units))
+}
+
+// The straight distance, to the nearest centimeter.
+pub fn Offset.distance(self, stride: Stride) -> Meters {
+  (east, north) = (F64(@east), F64(@north))
+  centimeters = (east * east + north * north).sqrt() * F64(stride.units) / F64(one_pace)
+  Meters.units(centimeters.round().to_int() else panic("no loop is that long"))
+}

@@ -1,0 +1,45 @@
+// Makes a traverse from legs such as "090/40 180/30 N53W/50".
+pub fn walked(legs: Str, stride: Stride = 1.00) -> Traverse {
+  Traverse { stride, legs: legs.words().list().map(text => leg(text)) }
+}
+
+pub fn leg(text: Str) -> Leg {
+  (written, paces) = text.cut('/')
+  Leg { bearing: Bearing.read(written) else never, paces: paces?.to_int() else never }
+}
+
+test "a square and an equilateral triangle both close" {
+  traverse = walked(each("0/50 90/50 180/50 270/50", "10/70 130/70 250/70"))
+  expect traverse.gap() == 0.00 and traverse.gap_percent() == 0.0
+}
+
+test "a loop that ends 3 paces west and 4 north misses by 5 strides" {
+  traverse = walked("0/54 90/40 180/50 270/43", stride: 0.75)
+  expect traverse.end() == Offset { east: -3 * one_pace, north: 4 * one_pace }
+  expect traverse.gap() == 3.75 and traverse.length() == 140.25
+  expect traverse.gap_percent() == 2.7
+}
+
+test "the percentage is rounded up" {
+  expect walked("0/52 90/50 180/48 270/50").gap_percent() == 2.0
+  expect walked("0/52 90/49 180/48 270/49").gap_percent() == 2.1  // It's 2.02.
+}
+
+test "the longest loop that can be handed in doesn't overflow" {
+  traverse = walked("90/9999 ".repeat(max_legs), stride: 3.00)
+  expect traverse.gap() == 1_799_820.00 and traverse.gap_percent() == 100.0
+}
+
+test "the gap agrees with plain trigonometry" (traverse: Traverse) {
+  var east = 0.0, north = 0.0, length = 0.0
+  for Leg { bearing, paces } in traverse.legs {
+    centimeters = F64(paces * traverse.stride.units)
+    radians = F64(bearing.azimuth) * 3.141592653589793 / 1_800.0
+    east += centimeters * radians.sin()
+    north += centimeters * radians.cos()
+    length += centimeters
+  }
+
+  // Half a centimeter is lost to rounding, and up to a millionth of the way to the table of sines.
+  expect (F64(traverse.gap().units) - east.hypot(north)).abs() <= 0.5 + length / 1_000_000.0
+}
