@@ -52,6 +52,18 @@ pub fn Traverse.gap_percent(self) -> Percent {
   Percent.units((@gap().units * 1_000).ceil_div(@length().units))
 }
 
+// The same loop, with one leg walked the opposite way.
+pub fn Traverse.with_reversed(self, at: Int) -> Traverse {
+  require 0 <= at < @legs.size
+  claim result.stride == @stride and result.legs.size == @legs.size
+  claim result.legs[at] == Leg { bearing: @legs[at].bearing.reversed(), paces: @legs[at].paces }
+  claim every other in 0..@legs.size { other == at or result.legs[other] == @legs[other] }
+
+  var legs: List<Leg> = copy @legs
+  legs[at].bearing = legs[at].bearing.reversed()
+  Traverse { stride: @stride, legs }
+}
+
 // The straight distance, to the nearest centimeter.
 pub fn Offset.distance(self, stride: Stride) -> Meters {
   (east, north) = (F64(@east), F64(@north))

@@ -1,0 +1,37 @@
+// How far an instructor lets a loop miss its start.
+import ../share/traverse { Meters, Traverse }
+
+// A percentage is of the loop's length.
+pub type Unit = percent | meters
+
+pub type Tenths = Decimal(1)
+pub type Amount = Tenths where 0.1 <= it <= 99.9, "Enter a tolerance from 0.1 to 99.9."
+
+pub data Tolerance { amount: Amount, unit: Unit }
+
+// The largest gap that a loop of this length may have.
+pub fn Tolerance.allowance(self, length: Meters) -> Meters {
+  match @unit {
+    :percent => Meters.units((length.units * @amount.units).floor_div(1_000))
+    :meters => Meters.units(@amount.units * 10)
+  }
+}
+
+pub fn Tolerance.allows(self, traverse: Traverse) -> Bool {
+  // The gap and the length are in centimeters, and the amount is in tenths.
+  claim if @unit is :meters { result == (traverse.gap().units <= @amount.units * 10) }
+  claim if @unit is :percent {
+    result == (traverse.gap().units * 1_000 <= traverse.length().units * @amount.units)
+  }
+
+  traverse.gap() <= @allowance(traverse.length())
+}
+
+// The percentage on the screen never contradicts the verdict beside it.
+pub proof fn shown_percent_agrees(tolerance: Tolerance, traverse: Traverse) {
+  claim if traverse.gap_percent() returns shown {
+    if tolerance.unit is :percent {
+      tolerance.allows(traverse) == (shown.units <= tolerance.amount.units)
+    }
+  }
+}
