@@ -1,0 +1,136 @@
+// One student's work on one exercise: each version that they've handed in, and each decision that
+// an instructor has made. Both lists only grow, and the sheet's status follows from them.
+import calls
+import ../share/traverse { Traverse }
+import ./exercise { Remarks }
+
+pub data Version { traverse: Traverse, note: Remarks, handed_in: Moment }
+
+// A return has the positions of the legs to walk again, which count from 0.
+pub type Verdict = accepted | returned(legs: List<Int>)
+
+// `version` is the number of the version that was judged, which counts from 1.
+pub data Decision {
+  version: Int,
+  verdict: Verdict,
+  comment: Remarks,
+  instructor_id: Text,
+  made: Moment,
+}
+
+pub data Sheet { versions: List<Version> = [], decisions: List<Decision> = [] }
+
+pub type Status = waiting | returned | accepted | not_handed_in
+
+pub fn Sheet.status(self) -> Status {
+  if @versions.is_empty() { return :not_handed_in }
+  newest = @decisions.last() else return :waiting
+  match newest.verdict {
+    :accepted => :accepted
+    :returned(_) => if newest.version == @versions.size { :returned } else { :waiting }
+  }
+}
+
+// ## Handing in
+
+// What the next version may change.
+pub type Scope = everything | legs(List<Int>) | nothing
+
+// A return stays in force while the student corrects their answer to it. Otherwise they could
+// change any leg by handing in twice.
+pub fn Sheet.scope(self) -> Scope {
+  decision = @decisions.last() else return :everything
+  version = @versions.last() else return :everything
+  :returned(legs) = decision.verdict else return :nothing
+  if version.traverse.legs.size.all_below(at => legs.has(at)) { :everything } else { :legs(legs) }
+}
+
+// Whether these figures may be the next version.
+pub fn Sheet.admits(self, next: Traverse) -> Bool {
+  claim if @decisions.is_empty() { result }
+  claim if @decisions.last() is some(decided) and @versions.last() is some(newest) {
+    match decided.verdict {
+      :accepted => not result
+      :returned(returned) => result
+        == ((every at in 0..newest.traverse.legs.size { returned.has(at) })
+          or differs_only_in(returned, newest.traverse, next))
+    }
+  }
+
+  match @scope() {
+    :everything => true
+    :legs(legs) => @versions.last() is some(last) and differs_only_in(legs, last.traverse, next)
+    :nothing => false
+  }
+}
+
+fn differs_only_in(legs: [Int], last: Traverse, next: Traverse) -> Bool {
+  claim result
+    == (next.stride == last.stride
+      and next.legs.size == last.legs.size
+      and every at in 0..last.legs.size { legs.has(at) or next.legs[at] == last.legs[at] })
+
+  if next.stride != last.stride or next.legs.size != last.legs.size { return false }
+  for at, leg in last.legs {
+    if next.legs[at] != leg and not legs.has(at) { return false }
+  }
+
+  true
+}
+
+// Nothing is ever removed, so this keeps one student from filling the server with corrections.
+const max_unrequested_versions = 20
+
+pub fn Sheet.hand_in(edit self, take version: Version) {
+  if @scope() is :nothing {
+    fail calls.invalid("This sheet has been accepted, so it can't be changed.")
+  }
+
+  if not @admits(version.traverse) {
+    fail calls.invalid("You can only change the legs that were returned.")
+  }
+
+  if @status() is :waiting { @check_correction(version) }
+  @versions.push(version)
+}
+
+fn Sheet.check_correction(self, next: Version) {
+  if @versions.last() is some(last) and last.traverse == next.traverse and last.note == next.note {
+    fail calls.invalid("That's the same as the version that you've already handed in.")
+  }
+
+  if @versions.size >= max_unrequested_versions {
+    fail calls.invalid(
+      "This sheet can't take more corrections. Wait for an instructor to review it."
+    )
+  }
+}
+
+// ## Deciding
+
+// Whether this may be the next decision.
+pub fn Sheet.fits(self, decision: Decision) -> Bool {
+  claim if result { decision.version == @versions.size }
+  claim if result and decision.verdict is :returned(returned) {
+    returned.size > 0 and every at in returned {
+      @versions.last() is some(judged) and 0 <= at < judged.traverse.legs.size
+    }
+  }
+
+  newest = @versions.last() else return false
+  if decision.version != @versions.size { return false }
+  :returned(legs) = decision.verdict else return true
+  not legs.is_empty() and legs.all(at => 0 <= at < newest.traverse.legs.size) and is_rising(legs)
+}
+
+fn is_rising(numbers: [Int]) -> Bool {
+  numbers.size.all_below(at => at == 0 or numbers[at - 1] < numbers[at])
+}
+
+pub fn Sheet.decide(edit self, take decision: Decision) {
+  if not @fits(decision) {
+    fail calls.invalid("Choose which of this sheet's legs to return.")
+  }
+
+  @decisions.push(decision)
+}
