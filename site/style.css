@@ -5,6 +5,7 @@
 
 :root { --font-heading: "Iowan Old Style", Charter, "Palatino Linotype", Georgia, serif }
 
+.back { display: inline-flex; align-items: center; gap: 0.35rem; text-decoration: none }
 .short-form { max-width: 34rem }
 .sign-in { width: 100%; max-width: 24rem; margin-inline: auto }
 .signed-out { visibility: hidden }
@@ -13,3 +14,4 @@
 .sign-in-again > .row { order: -1 }
 .sign-in-again::backdrop { background: var(--background) }
 fieldset[name=code] { display: contents }
+.field-pair { display: grid; grid-template-columns: 8rem 1fr; gap: 1rem; align-items: start }

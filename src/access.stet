@@ -1,9 +1,37 @@
 // Who may see and do what. Queries and mutations get their rows from these functions, and don't
 // test the user themselves.
-import ./exercise { Brief }
+import calls
+import server/backend { Staff }
+import server/private_rows { Private }
+import ./exercise { Brief, Exercise }
+import ./roles
 import ./state { State }
+import ./tolerance { Tolerance }
+
+// ## Exercises
 
 // Everyone who is signed in may see the exercises. The newest comes first.
 pub fn exercises(db: State) -> List<Brief> {
   db.exercises.all().reversed().map(row => row.value().brief(row.key()))
+}
+
+const no_exercise = "There's no such exercise. It may have been deleted."
+
+pub fn find_exercise(db: State, id: Str) -> Exercise {
+  db.exercises.get(id) else fail calls.not_found(no_exercise)
+}
+
+// ## Tolerances
+// Suspects are never saved, and can't be found without the tolerance. So hiding that hides them.
+
+const instructors = "instructors"
+
+pub fn for_instructors(chosen: Tolerance) -> Private<Tolerance> { Private(instructors, chosen) }
+
+pub fn tolerance_of(db: State, staff: Staff, exercise_id: Str) -> Tolerance {
+  claim if succeeds { roles.is_instructor(staff.role) }
+
+  roles.check_at_least(staff.role, :instructor)
+  stored = db.tolerances.get(exercise_id) else fail calls.not_found(no_exercise)
+  stored.read(private_rows.read_as(instructors)) else panic("instructors own every tolerance")
 }

@@ -1,19 +1,23 @@
 // What the server saves, and the rules that it follows. Rows are held in memory, and each change is
 // synced to a log on disk before the reply is sent.
 import server/members
+import server/private_rows { Private }
 import server/saved_state
 import server/store
 import ./exercise { Exercise }
 import ./roles { Role }
+import ./tolerance { Tolerance }
 
 // A form shows the message that follows each `where`.
 pub type UserName = Text
   where not it.is_blank() and it.char_count() <= 100, "Enter a name of up to 100 characters."
 
+// Only access.stet and the rules below can look inside a private row.
 pub type State {
   // By user id. Show these to others, and not email addresses.
   pub names: store.Table<Text, UserName> = store.Table(),
-  pub exercises: store.Table<Text, Exercise> = store.Table(),  // by id
+  pub exercises: store.Table<Text, Exercise> = store.Table(),             // by id
+  pub tolerances: store.Table<Text, Private<Tolerance>> = store.Table(),  // by exercise id
 }
 
 pub State is store.Tables
@@ -39,15 +43,16 @@ pub State is saved_state.Stored {
   // This runs after every change, whichever mutation, job or sign-up made it. If a rule is broken,
   // nothing is saved. Each `proved require` shows that no change can break its rule.
   fn rules(before: State, after: State, edit tx: saved_state.Tx) {
-    State { names, exercises } = after
+    State { names, exercises, tolerances } = after
     is_instructor = roles.is_instructor(tx.role)
 
     only_own_name = names.all_changes(before.names, (member_id, _, _) => member_id == tx.user_id)
     tx.guard_rule("only instructors set someone else's name", only_own_name or is_instructor)
 
     kept_exercises = tx.keeps_rule(
-      "only instructors set, change or delete an exercise",
-      exercises.all_changes(before.exercises, (_, _, _) => is_instructor),
+      "only instructors set, change or delete an exercise or its tolerance",
+      exercises.all_changes(before.exercises, (_, _, _) => is_instructor)
+        and tolerances.all_changes(before.tolerances, (_, _, _) => is_instructor),
     )
     proved require kept_exercises
   }

@@ -25,3 +25,9 @@ test "only instructors set, change or delete an exercise" {
   expect not is_allowed("ann", db => db.exercises.put(id, ridge))
   expect not is_allowed("ann", db => db.exercises.remove("meadow"))
 }
+
+test "only instructors set a tolerance" {
+  generous = Private("instructors", Tolerance { amount: 99.9, unit: :percent })
+  expect is_allowed("ida", db => db.tolerances.put("meadow", generous))
+  expect not is_allowed("ann", db => db.tolerances.put("meadow", generous))
+}

@@ -1,6 +1,8 @@
 // What the screens share.
 import icons { Icon }
 import router
+import widgets/dialog
+import widgets/toasts
 import ../../src/account
 import ./sign_in { SignInAgain }
 
@@ -52,8 +54,15 @@ pub view Shell(children: view()) in Layout {
     </header>
     <main class="flow">children()</main>
   </div>
+  <dialog.ConfirmDialog/>
+  <toasts.ToastList/>
 }
 
 // An input and its label. If what's typed is refused, Stet puts the reason after the label, inside
 // the div.
 pub view Field(label: Str, ...input) {<div><label>{label} <input .../></label></div>}
+
+// A link to the screen that this one was opened from.
+pub view BackLink(children: view(), ...a) {
+  <nav><a class="back" ...><Icon name={icons.arrow_left}/>children()</a></nav>
+}

@@ -1,0 +1,48 @@
+// Instructors set exercises, change them and delete them.
+import calls { Edit, Seen }
+import server/backend { Staff, Tx }
+import ./access
+import ./exercise { Exercise, Remarks, Title }
+import ./state { State }
+import ./tolerance { Amount, Tolerance, Unit }
+
+// All that an instructor chooses about an exercise.
+pub data Terms {
+  title: Title,
+  instructions: Remarks = "",
+  due: Moment? = none,
+  tolerance: Amount,
+  unit: Unit = :percent,
+}
+
+export query terms(staff: Staff, db: State, id: Text) -> Terms { saved_terms(db, staff, id) }
+
+export mutation add(_: Staff, edit db: State, edit tx: Tx, new_terms: Terms) -> Text {
+  id = tx.new_id()
+  save(edit db, id, new_terms)
+  id
+}
+
+export mutation update(staff: Staff, edit db: State, id: Text, change: Edit<Terms>) -> Terms {
+  new_terms = change.over(saved_terms(db, staff, id))
+  save(edit db, id, new_terms)
+  new_terms
+}
+
+export mutation delete(staff: Staff, edit db: State, id: Text, seen: Seen<Terms>) {
+  seen.check_unchanged(saved_terms(db, staff, id))
+  db.exercises.remove(id)
+  db.tolerances.remove(id)
+}
+
+fn saved_terms(db: State, staff: Staff, id: Str) -> Terms {
+  Exercise { title, instructions, due } = access.find_exercise(db, id)
+  Tolerance { amount, unit } = access.tolerance_of(db, staff, id)
+  Terms { title, instructions, due, tolerance: amount, unit }
+}
+
+fn save(edit db: State, id: Str, chosen: Terms) {
+  Terms { title, instructions, due, tolerance, unit } = chosen
+  db.exercises.put(id, Exercise { title, instructions, due })
+  db.tolerances.put(id, access.for_instructors(Tolerance { amount: tolerance, unit }))
+}

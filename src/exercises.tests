@@ -1,0 +1,67 @@
+import test_tabs { css }
+import server/scenarios { TestClient }
+import ./account { joined, signed_in }
+import ./main { play }
+import ./camp
+
+pub const meadow_terms = Terms { title: "Meadow loop", tolerance: 2.0 }
+
+// Sets an exercise whose tolerance is 2%, and returns its id.
+pub fn set_meadow(instructor: TestClient) -> Text {
+  instructor.send(Server.exercises.add(meadow_terms))
+}
+
+test "an instructor sets an exercise, changes it and deletes it" with scenarios, test_tabs {
+  play(() => {
+    (admin, ann) = (signed_in("admin"), joined("ann"))
+    tab = admin.open_tab("/")
+    tab.click("Set an exercise")
+    tab.type("Title", "Meadow loop")
+    tab.type("Tolerance", "0")
+    tab.click("Set exercise")
+    expect tab.is_visible("Enter a tolerance from 0.1 to 99.9.")
+    tab.type("Tolerance", "2")
+    tab.click("Set exercise")
+    id = copy ann.send(Server.camp.exercises())[0].id
+    expect admin.send(Server.exercises.terms(id)) == meadow_terms
+
+    tab.visit("/exercises/{id}/edit")
+    tab.type("Tolerance", "7.5")
+    tab.type("Measured in", "meters")
+    tab.click("Save")
+    expect admin.send(Server.exercises.terms(id))
+      == Terms { title: "Meadow loop", tolerance: 7.5, unit: :meters }
+
+    tab.visit("/exercises/{id}/edit")
+    tab.click("Delete exercise")
+    tab.click("Delete")
+    expect tab.is_visible("No exercises have been set yet.")
+  })
+}
+
+test "a student can't set, change or delete an exercise, or read its tolerance" with scenarios {
+  play(() => {
+    (id, ann) = (set_meadow(signed_in("admin")), joined("ann"))
+    easier = Edit.of(meadow_terms, Terms { ..meadow_terms, tolerance: 50.0 })
+    expect ann.send(Server.exercises.terms(id)) fails e and e.kind is :forbidden
+    expect ann.send(Server.exercises.add(meadow_terms)) fails e and e.kind is :forbidden
+    expect ann.send(Server.exercises.update(id, easier)) fails e and e.kind is :forbidden
+    expect ann.send(Server.exercises.delete(id, Seen.of(meadow_terms))) fails e
+      and e.kind is :forbidden
+  })
+}
+
+test "one instructor's edit doesn't undo another's" with scenarios, test_tabs {
+  play(() => {
+    admin = signed_in("admin")
+    id = set_meadow(admin)
+    tab = admin.open_tab("/exercises/{id}/edit")
+    tab.type("Title", "Upper meadow")
+    stricter = Terms { ..meadow_terms, tolerance: 1.0 }
+    _ = admin.send(Server.exercises.update(id, Edit.of(meadow_terms, stricter)))
+    tab.click("Save")
+    expect tab.has_text(css("form"), "while you were editing")
+    tab.click("Save")
+    expect admin.send(Server.exercises.terms(id)) == Terms { ..stricter, title: "Upper meadow" }
+  })
+}
