@@ -1,10 +1,11 @@
 // Who may see and do what. Queries and mutations get their rows from these functions, and don't
 // test the user themselves.
 import calls
-import server/backend { Staff }
+import server/backend { Staff, User }
 import server/private_rows { Private }
 import ./exercise { Brief, Exercise }
 import ./roles
+import ./sheet { Sheet }
 import ./state { State }
 import ./tolerance { Tolerance }
 
@@ -34,4 +35,22 @@ pub fn tolerance_of(db: State, staff: Staff, exercise_id: Str) -> Tolerance {
   roles.check_at_least(staff.role, :instructor)
   stored = db.tolerances.get(exercise_id) else fail calls.not_found(no_exercise)
   stored.read(private_rows.read_as(instructors)) else panic("instructors own every tolerance")
+}
+
+// ## Sheets
+
+// A student who has handed nothing in has an empty sheet.
+pub fn own_sheet(db: State, user: User, exercise_id: Str) -> Sheet {
+  claim before private_rows.read_as(owner) { owner == user.id }
+
+  stored = db.sheets.get((exercise_id, user.id)) else return Sheet {}
+  stored.read(private_rows.read_as(user.id)) else panic("a sheet is kept under its owner's id")
+}
+
+pub fn may_hand_in(user: User) -> Bool { not roles.is_instructor(user.role) }
+
+pub fn sheet_to_hand_in(db: State, user: User, exercise_id: Str) -> Sheet {
+  if not may_hand_in(user) { fail calls.forbidden("Only students hand in sheets.") }
+  if not db.exercises.has(exercise_id) { fail calls.not_found(no_exercise) }
+  own_sheet(db, user, exercise_id)
 }

@@ -31,6 +31,10 @@ export mutation update(staff: Staff, edit db: State, id: Text, change: Edit<Term
 
 export mutation delete(staff: Staff, edit db: State, id: Text, seen: Seen<Terms>) {
   seen.check_unchanged(saved_terms(db, staff, id))
+  if db.sheets.count_under(id) > 0 {
+    fail calls.invalid("Students have handed in sheets for this exercise, so it has to be kept.")
+  }
+
   db.exercises.remove(id)
   db.tolerances.remove(id)
 }

@@ -17,8 +17,12 @@ import ./people
 import ./routes
 import ./state { database }
 
-// Only these can look inside a private row, and each has a claim about whom it reads for.
-claim never uses private_rows.read_as except [access.tolerance_of]
+// Only these can look inside a private row, and those in access.stet claim whom they read for.
+claim never uses private_rows.read_as except [
+  access.tolerance_of,
+  access.own_sheet,
+  state.State.rules,
+]
 
 fn main() {
   system.private_file_modes()  // so that this machine's other users can't read what it saves

@@ -31,6 +31,22 @@ pub fn Sheet.status(self) -> Status {
   }
 }
 
+// This goes up with every change, so it tells whether a screen is out of date.
+pub fn Sheet.revision(self) -> Int { @versions.size + @decisions.size }
+
+pub fn Sheet.is_late(self, due: Moment?) -> Bool {
+  due is some(deadline) and @versions.first() is some(first) and first.handed_in > deadline
+}
+
+// Whether all that the earlier sheet had is still here, unchanged and in the same order.
+pub fn Sheet.continues(self, earlier: Sheet) -> Bool {
+  (versions, decisions) = (earlier.versions.size, earlier.decisions.size)
+  versions <= @versions.size
+    and decisions <= @decisions.size
+    and @versions[..versions] == earlier.versions
+    and @decisions[..decisions] == earlier.decisions
+}
+
 // ## Handing in
 
 // What the next version may change.

@@ -6,6 +6,7 @@ import server/saved_state
 import server/store
 import ./exercise { Exercise }
 import ./roles { Role }
+import ./sheet { Sheet }
 import ./tolerance { Tolerance }
 
 // A form shows the message that follows each `where`.
@@ -18,6 +19,9 @@ pub type State {
   pub names: store.Table<Text, UserName> = store.Table(),
   pub exercises: store.Table<Text, Exercise> = store.Table(),             // by id
   pub tolerances: store.Table<Text, Private<Tolerance>> = store.Table(),  // by exercise id
+
+  // By exercise id and student id. Each is owned by its student.
+  pub sheets: store.Table<(Text, Text), Private<Sheet>> = store.Table(),
 }
 
 pub State is store.Tables
@@ -43,7 +47,7 @@ pub State is saved_state.Stored {
   // This runs after every change, whichever mutation, job or sign-up made it. If a rule is broken,
   // nothing is saved. Each `proved require` shows that no change can break its rule.
   fn rules(before: State, after: State, edit tx: saved_state.Tx) {
-    State { names, exercises, tolerances } = after
+    State { names, exercises, tolerances, sheets } = after
     is_instructor = roles.is_instructor(tx.role)
 
     only_own_name = names.all_changes(before.names, (member_id, _, _) => member_id == tx.user_id)
@@ -55,5 +59,39 @@ pub State is saved_state.Stored {
         and tolerances.all_changes(before.tolerances, (_, _, _) => is_instructor),
     )
     proved require kept_exercises
+
+    kept_sheets_in_reach = tx.keeps_rule(
+      "an exercise that has a sheet is never deleted",
+      exercises.all_changes(before.exercises, (id, _, _) => {
+        exercises.has(id) or sheets.count_under(id) == 0
+      }),
+    )
+    proved require kept_sheets_in_reach
+
+    only_grows = sheets.all_changes(before.sheets, (_, old_row, new_row) => {
+      opened(new_row).continues(opened(old_row))
+    })
+
+    kept_history = tx.keeps_rule("every version and decision is kept unchanged", only_grows)
+    proved require kept_history
+
+    versions_are_fair = sheets.all_changes(before.sheets, ((_, student_id), old_row, new_row) => {
+      (earlier, sheet) = (opened(old_row), opened(new_row))
+      added = sheet.versions.get(earlier.versions.size) else return true
+      sheet.revision() == earlier.revision() + 1
+        and student_id == tx.user_id
+        and earlier.admits(added.traverse)
+    })
+
+    kept_versions = tx.keeps_rule(
+      "only its student hands in a version, which changes only what's open to them",
+      versions_are_fair,
+    )
+    proved require kept_versions
   }
+}
+
+fn opened(row: Private<Sheet>?) -> Sheet {
+  stored = row else return Sheet {}
+  stored.read(private_rows.read_as(stored.owner)) else never
 }

@@ -1,0 +1,90 @@
+import calls { ExportCall }
+import server/scenarios { TestClient, anonymous, kill, start, wait }
+import ../share/traverse { walked }
+import ./account { joined, signed_in }
+import ./exercises { Terms, meadow_terms, set_meadow }
+import ./main { play }
+import ./sheet { mended, slipped }
+
+pub fn history_of(student: TestClient, exercise_id: Str) -> History {
+  student.send(Server.my_sheets.one(exercise_id)).history
+}
+
+pub fn handing_in(
+  exercise_id: Str,
+  revision: Int,
+  legs: Str,
+  note: Remarks = "",
+) -> ExportCall<()> {
+  Server.my_sheets.hand_in(exercise_id, Seen.of(revision), walked(legs), note)
+}
+
+// Hands in a version from a screen that's up to date.
+pub fn hand_in_as(student: TestClient, exercise_id: Str, legs: Str, note: Remarks = "") {
+  student.send(handing_in(exercise_id, history_of(student, exercise_id).revision, legs, note: note))
+}
+
+test "each version is kept as it was handed in, even after a restart" with scenarios {
+  play(() => {
+    (id, ann) = (set_meadow(signed_in("admin")), joined("ann"))
+    hand_in_as(ann, id, slipped, note: "Windy")
+    hand_in_as(ann, id, "N90E/40 0/30 S53.1W/50")
+    kill()
+    start([])
+    expect history_of(ann, id).versions.map(it => (it.number, it.traverse, it.note))
+      == [(1, walked(slipped), "Windy"), (2, walked("N90E/40 0/30 S53.1W/50"), "")]
+    expect history_of(joined("bo"), id).status is :not_handed_in
+  })
+}
+
+test "a version is saved once, even if the server crashes or its disk fails" with scenarios {
+  play(() => {
+    (id, ann) = (set_meadow(signed_in("admin")), joined("ann"))
+    same_call = ann.with_header("idempotency-key", "first-version")
+    _ = simulate(() => same_call.post_call(handing_in(id, 0, slipped)))
+    same_call.send(handing_in(id, 0, slipped))
+    expect history_of(ann, id).versions.size == 1
+  })
+}
+
+test "a version from a device that's behind is refused" with scenarios {
+  play(() => {
+    (id, ann) = (set_meadow(signed_in("admin")), joined("ann"))
+    ann.send(handing_in(id, 0, mended))
+    expect ann.send(handing_in(id, 0, slipped)) fails e and e.message.contains("has changed since")
+  })
+}
+
+test "only a student hands in, and only for an exercise that exists" with scenarios {
+  play(() => {
+    admin = signed_in("admin")
+    id = set_meadow(admin)
+    expect anonymous().send(handing_in(id, 0, mended)) fails e and e.kind is :signed_out
+    expect admin.send(handing_in(id, 0, mended)) fails e and e.kind is :forbidden
+    admin.send(Server.exercises.delete(id, Seen.of(meadow_terms)))
+    expect joined("ann").send(handing_in(id, 0, mended)) fails e and e.kind is :not_found
+  })
+}
+
+test "an exercise can't be deleted once it has a sheet" with scenarios {
+  play(() => {
+    admin = signed_in("admin")
+    id = set_meadow(admin)
+    hand_in_as(joined("ann"), id, mended)
+    expect admin.send(Server.exercises.delete(id, Seen.of(meadow_terms))) fails e
+      and e.message.contains("has to be kept")
+  })
+}
+
+test "a first version after the due time is taken, and marked late" with scenarios {
+  play(() => {
+    terms = Terms { ..meadow_terms, due: Clock.now() + 1h }
+    (id, ann, bo) =
+      (signed_in("admin").send(Server.exercises.add(terms)), joined("ann"), joined("bo"))
+    hand_in_as(ann, id, slipped)
+    wait(2h)
+    hand_in_as(ann, id, mended)
+    hand_in_as(bo, id, mended)
+    expect history_of(bo, id).is_late and not history_of(ann, id).is_late
+  })
+}
