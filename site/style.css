@@ -3,7 +3,17 @@
 /* The build works out the page's colors from this one. `stet doc PAGE-PARTS.look` has the other settings, and the classes. */
 @palette { color: #1f5f74; gray: warm }
 
-:root { --font-heading: "Iowan Old Style", Charter, "Palatino Linotype", Georgia, serif }
+:root {
+  --font-heading: "Iowan Old Style", Charter, "Palatino Linotype", Georgia, serif;
+
+  /* A plot looks like a page of a field notebook. */
+  --paper: light-dark(#fdfaf1, #1d2224);
+  --paper-grid: light-dark(#d5e3e2, #2f3b3f);
+  --ink: light-dark(#1d4453, #b5dbe8);
+  --gap-color: light-dark(#c62f2f, #ff8a80);
+  --marked: light-dark(#b45f06, #f5b556);
+  --alternative: light-dark(#23804f, #6fd39b);
+}
 
 .back { display: inline-flex; align-items: center; gap: 0.35rem; text-decoration: none }
 .short-form { max-width: 34rem }
@@ -15,3 +25,18 @@
 .sign-in-again::backdrop { background: var(--background) }
 fieldset[name=code] { display: contents }
 .field-pair { display: grid; grid-template-columns: 8rem 1fr; gap: 1rem; align-items: start }
+
+.badges { display: inline-flex; flex-wrap: wrap; gap: 0.35rem }
+.remarks { max-width: 46rem; white-space: pre-line; overflow-wrap: anywhere }
+.logbook > li { align-items: start }
+.logbook blockquote { margin: 0.4rem 0 0; padding: 0; color: var(--foreground); font-style: italic }
+
+/* A plot stays in view beside its figures, however many legs there are. */
+.workbench { display: grid; grid-template-columns: minmax(0, 1fr); gap: 1.5rem 2rem; align-items: start }
+.workbench figure { margin: 0 }
+.workbench .stats { grid-template-columns: repeat(3, auto) }
+
+@media (min-width: 60rem) {
+  .workbench { grid-template-columns: repeat(2, minmax(0, 1fr)) }
+  .workbench > figure { position: sticky; top: 4.5rem }
+}

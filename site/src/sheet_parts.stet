@@ -1,0 +1,89 @@
+// The parts of a sheet that its student and the instructors both see.
+import avatar { Avatar }
+import locale
+import widgets/tabs
+import ../../share/traverse { Traverse }
+import ../../src/history { History, ShownVersion }
+import ../../src/sheet { Status }
+import ./words
+
+pub view StatusBadges(status: Status, is_late: Bool) {
+  <span class="badges">
+    <span
+      class="badge"
+      class.primary={status is :waiting}
+      class.warning={status is :returned}
+      class.success={status is :accepted}
+    >
+      {words.status(status)}
+    </span>
+    if is_late { <span class="badge">"Late"</span> }
+  </span>
+}
+
+pub view Closure(traverse: Traverse) {
+  <dl class="stats">
+    <div><dt>"Gap"</dt><dd>{words.meters(traverse.gap())}</dd></div>
+    <div><dt>"Loop length"</dt><dd>{words.meters(traverse.length())}</dd></div>
+    <div><dt>"Closure error"</dt><dd>"{traverse.gap_percent()}%"</dd></div>
+  </dl>
+}
+
+// Shows the newest version until another is chosen. `panel` is given a version's position.
+pub view VersionTabs(history: History, panel: view(Int)) {
+  var older: Int? = none
+  live newest = history.versions.size - 1
+
+  if @newest > 0 {
+    <tabs.Tabs
+      id="versions"
+      aria-label="Versions"
+      items={history.versions.map(version => version.number - 1)}
+      selected={@older else @newest}
+      on.select={@older = if value == @newest { none } else { value }}
+    >
+      view label(at) { "Version {at + 1}" }
+    </tabs.Tabs>
+    <tabs.Panel id="versions">panel(@older else @newest)</tabs.Panel>
+  } else if @newest == 0 {
+    panel(0)
+  }
+}
+
+// The legs that the last decision about a version returned.
+pub fn returned_legs(version: ShownVersion) -> List<Int> {
+  if version.decisions.last()?.verdict is some(:returned(legs)) { legs } else { [] }
+}
+
+// Every version and decision, in the order that they came.
+pub view Logbook(history: History, student: Str) {
+  <section>
+    <h2>"History"</h2>
+    <ol class="list logbook">
+      for version in history.versions {
+        <LogEntry who={student} at={version.handed_in} remarks={version.note}>
+          "handed in version {version.number}"
+        </LogEntry>
+        for at, decision in version.decisions key at {
+          <LogEntry who={decision.instructor} at={decision.made} remarks={decision.comment}>
+            match decision.verdict {
+              :accepted => "accepted version {version.number}"
+              :returned(legs) => "returned {words.legs(legs)}"
+            }
+          </LogEntry>
+        }
+      }
+    </ol>
+  </section>
+}
+
+view LogEntry(who: Str, at: Moment, remarks: Str, children: view()) {
+  <li>
+    <Avatar name={who}/>
+    <div>
+      <p><strong>{who}</strong>" " children()</p>
+      <small>{locale.date_time(at)}</small>
+      if not remarks.is_blank() { <blockquote class="remarks">{remarks}</blockquote> }
+    </div>
+  </li>
+}

@@ -1,0 +1,55 @@
+// A student's own sheet, with every version that they've handed in.
+import extra/data_table
+import ../../src/account
+import ../../src/history { History }
+import ../../src/my_sheets
+import ./layout { BackLink, Shell }
+import ./leg_rows { LegCell }
+import ./plot { Legend, Plot }
+import ./sheet_parts { Closure, Logbook, StatusBadges, VersionTabs, returned_legs }
+import ./words
+
+view SheetScreen(id: Text) at "/sheets/{id}" in Shell {
+  live sheet = await Server.my_sheets.one(id)
+  live name = await Server.account.my_name()
+  live history = @sheet.history
+
+  <title>{@sheet.exercise.title}</title>
+  <BackLink href="/">"All exercises"</BackLink>
+  <header>
+    <hgroup><h1>{@sheet.exercise.title}</h1><p>{words.due(@sheet.exercise.due)}</p></hgroup>
+    <StatusBadges status={@history.status} is_late={@history.is_late}/>
+  </header>
+  if not @sheet.exercise.instructions.is_blank() {
+    <p class="remarks">{@sheet.exercise.instructions}</p>
+  }
+  if @history.versions.is_empty() {
+    <p class="empty">"You haven't handed in this loop yet."</p>
+  } else {
+    <VersionTabs history={@history}>
+      view panel(at) { <OwnVersion history={@history} at={at}/> }
+    </VersionTabs>
+    <Logbook history={@history} student={@name}/>
+  }
+}
+
+view OwnVersion(history: History, at: Int) {
+  live traverse = history.versions[at].traverse
+  live returned = returned_legs(history.versions[at])
+  live rows = leg_rows.of(history, at)
+  live table = data_table.table(@rows, row => row.name, leg_rows.columns(), is_paged: false)
+
+  <div class="workbench">
+    <figure>
+      <Plot stride={@traverse.stride} legs={@traverse.legs} marked={@returned}/>
+      <Legend marked={if @returned.is_empty() { "" } else { "Returned" }}/>
+    </figure>
+    <div class="stack">
+      <Closure traverse={@traverse}/>
+      <data_table.Table table={@table} label="Legs" class="legs" cards={false}>
+        view cell(row, field) { <LegCell row={row} field={field}/> }
+      </data_table.Table>
+      <p class="muted">"Stride: {words.meters(@traverse.stride)} per pace"</p>
+    </div>
+  </div>
+}

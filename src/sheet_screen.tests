@@ -1,0 +1,56 @@
+// What a student sees of their own sheet.
+import test_tabs { BrowserTab, css }
+import server/scenarios
+import ./account { joined, signed_in }
+import ./exercises { set_meadow }
+import ./main { play }
+import ./my_sheets { hand_in_as }
+
+with scenarios, test_tabs
+
+// The gap, the loop's length and the closure error.
+pub fn figures(tab: BrowserTab) -> List<Text> { tab.texts(css(".stats dd")) }
+
+pub fn table_row(tab: BrowserTab, number: Int) -> List<Text> {
+  tab.texts(css("tbody tr[aria-rowindex='{number + 1}'] > *"))
+}
+
+// Where a line of the plot begins and ends.
+pub fn drawn(tab: BrowserTab, selector: Str) -> Text {
+  ["x1", "y1", "x2", "y2"].map(name => tab.attribute(css(selector), name) else "").join(" ")
+}
+
+test "a sheet shows its legs, its path and its gap" {
+  play(() => {
+    (id, ann) = (set_meadow(signed_in("admin")), joined("ann"))
+    tab = ann.open_tab("/sheets/{id}")
+    expect tab.is_visible("You haven't handed in this loop yet.")
+
+    // This ends 6 m east of its start and 8 m north. It's 82 m each way, so a meter is drawn as 4.
+    hand_in_as(ann, id, "0/82 N90E/82 180/74 270/76", note: "Boggy by the creek")
+    tab.reload()
+    expect figures(tab) == ["10.00 m", "314.00 m", "3.2%"]
+    expect table_row(tab, 2) == ["Leg 2", "N90°E", "82", "82.00 m"]
+    expect drawn(tab, ".plot .gap") == "120 352 96 384"
+    expect tab.texts(css(".plot .leg")) == ["1", "2", "3", "4"]
+    expect tab.texts(css(".scale")) == ["10 m"]
+    expect tab.attribute(css(".scale path"), "d") == "M0 -5V0H40V-5"
+    expect tab.is_visible("Awaiting review") and tab.is_visible("Boggy by the creek")
+  })
+}
+
+test "the newest version shows what changed, and the first is still there" {
+  play(() => {
+    (id, ann) = (set_meadow(signed_in("admin")), joined("ann"))
+    hand_in_as(ann, id, "0/50 270/49 180/50 270/50")
+    hand_in_as(ann, id, "0/50 90/50 180/50 270/50")
+    tab = ann.open_tab("/sheets/{id}")
+    expect figures(tab) == ["0.00 m", "200.00 m", "0.0%"]
+    expect table_row(tab, 2) == ["Leg 2", "270° 090°", "49 50", "50.00 m"]
+    expect tab.texts(css("del")) == ["270°", "49"]
+
+    tab.click("Version 1")
+    expect figures(tab) == ["99.00 m", "199.00 m", "49.8%"]
+    expect table_row(tab, 2) == ["Leg 2", "270°", "49", "49.00 m"]
+  })
+}
