@@ -54,3 +54,20 @@ pub fn sheet_to_hand_in(db: State, user: User, exercise_id: Str) -> Sheet {
   if not db.exercises.has(exercise_id) { fail calls.not_found(no_exercise) }
   own_sheet(db, user, exercise_id)
 }
+
+pub fn sheet_to_review(db: State, staff: Staff, exercise_id: Str, student_id: Str) -> Sheet {
+  claim if succeeds { roles.is_instructor(staff.role) and student_id != staff.id }
+
+  roles.check_at_least(staff.role, :instructor)
+  check_reviewer(staff.id, student_id)
+  stored = db.sheets.get((exercise_id, student_id))
+    else fail calls.not_found("That sheet hasn't been handed in.")
+  stored.read(private_rows.read_as(student_id)) else panic("a sheet is kept under its owner's id")
+}
+
+// A student who is made an instructor mustn't see their own suspects, or accept their own sheet.
+pub fn check_reviewer(reviewer_id: Str, student_id: Str) {
+  if reviewer_id == student_id {
+    fail calls.forbidden("Another instructor has to review your sheet.")
+  }
+}

@@ -21,6 +21,7 @@ import ./state { database }
 claim never uses private_rows.read_as except [
   access.tolerance_of,
   access.own_sheet,
+  access.sheet_to_review,
   state.State.rules,
 ]
 

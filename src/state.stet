@@ -88,6 +88,22 @@ pub State is saved_state.Stored {
       versions_are_fair,
     )
     proved require kept_versions
+
+    decisions_are_fair = sheets.all_changes(before.sheets, ((_, student_id), old_row, new_row) => {
+      (earlier, sheet) = (opened(old_row), opened(new_row))
+      added = sheet.decisions.get(earlier.decisions.size) else return true
+      sheet.revision() == earlier.revision() + 1
+        and is_instructor
+        and added.instructor_id == tx.user_id
+        and student_id != tx.user_id
+        and earlier.fits(added)
+    })
+
+    kept_decisions = tx.keeps_rule(
+      "only an instructor decides, on the newest version of someone else's sheet",
+      decisions_are_fair,
+    )
+    proved require kept_decisions
   }
 }
 

@@ -1,7 +1,7 @@
 // These tests break each rule in `State.rules` on purpose. The mutations never do, so nothing else
 // would notice if a rule were weakened or removed.
 
-import ./sheet { decision, mended, slipped, version }
+import ./sheet { Decision, decision, mended, slipped, version }
 
 const meadow = Exercise { title: "Meadow loop" }
 
@@ -68,4 +68,18 @@ test "only its student hands in a version, which changes only what's open to the
   expect not may_change_sheet(each("bo", "ida"), sheet => sheet.versions.push(version(mended)))
   expect not may_change_sheet("ann", sheet => sheet.versions.push(other_leg))
   expect not may_change_sheet("ann", sheet => sheet.versions.extend([version(mended), other_leg]))
+}
+
+test "only an instructor decides, on the newest version of someone else's sheet" {
+  expect may_decide("ida", decision(1, :accepted))
+  expect not may_decide("ida", decision(1, :accepted), owner: "ida")
+  expect not may_decide("ida", decision(1, :accepted, by: "ivo"))
+  expect not may_decide("ida", decision(each(0, 2), :accepted))
+  expect not may_decide("ida", decision(1, :returned([3])))
+  student = each("ann", "bo")
+  expect not may_decide(student, decision(1, :accepted, by: student))
+}
+
+fn may_decide(user_id: Str, made: Decision, owner: Str = "ann") -> Bool {
+  may_change_sheet(user_id, owner, sheet => sheet.decisions.push(made))
 }

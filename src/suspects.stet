@@ -1,7 +1,24 @@
 // Looks for a leg whose bearing was read from the wrong end of the needle. This file isn't in
 // share/, so it only runs on the server.
-import ../share/traverse { Leg, Meters, Offset, Traverse }
+import ../share/traverse { Meters, Traverse }
 import ./tolerance { Tolerance }
+
+// What an instructor is told about one version. `allowance` is the largest gap that would pass.
+pub data Finding {
+  closes: Bool,
+  allowance: Meters,
+  gaps_if_reversed: List<Meters>,
+  suspects: List<Int>,
+}
+
+pub fn examine(traverse: Traverse, tolerance: Tolerance) -> Finding {
+  Finding {
+    closes: tolerance.allows(traverse),
+    allowance: tolerance.allowance(traverse.length()),
+    gaps_if_reversed: List.filled_by(traverse.legs.size, at => traverse.with_reversed(at).gap()),
+    suspects: find(traverse, tolerance),
+  }
+}
 
 // Returns the suspects' positions, starting with the one that leaves the smallest gap.
 pub fn find(traverse: Traverse, tolerance: Tolerance) -> List<Int> {

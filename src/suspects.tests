@@ -1,4 +1,4 @@
-import ../share/traverse { walked }
+import ../share/traverse { Leg, walked }
 import ./tolerance { Amount }
 
 pub fn percent(amount: Amount) -> Tolerance { Tolerance { amount, unit: :percent } }

@@ -9,6 +9,10 @@ pub type Amount = Tenths where 0.1 <= it <= 99.9, "Enter a tolerance from 0.1 to
 
 pub data Tolerance { amount: Amount, unit: Unit }
 
+pub fn Tolerance.label(self) -> Text {
+  if @unit is :percent { "{@amount}%" } else { "{@amount} m" }
+}
+
 // The largest gap that a loop of this length may have.
 pub fn Tolerance.allowance(self, length: Meters) -> Meters {
   match @unit {

@@ -1,0 +1,67 @@
+// Instructors look over a sheet, and accept it or return some of its legs.
+import calls { Seen }
+import server/backend { Staff, Tx }
+import server/private_rows { Private }
+import ./access
+import ./account
+import ./exercise { Brief, Remarks }
+import ./history { History }
+import ./sheet { Decision, Sheet, Verdict }
+import ./state { State }
+import ./suspects { Finding }
+import ./tolerance { Tolerance }
+
+// What a decision rests on. If any of it has changed, the instructor has to look again.
+pub data Basis { revision: Int, tolerance: Text }
+
+fn Basis.new(sheet: Sheet, tolerance: Tolerance) -> Basis {
+  Basis { revision: sheet.revision(), tolerance: tolerance.label() }
+}
+
+// There's a finding for each version.
+pub data Review {
+  exercise: Brief,
+  student_id: Text,
+  student: Text,
+  history: History,
+  findings: List<Finding>,
+  basis: Basis,
+}
+
+export query one(staff: Staff, db: State, exercise_id: Text, student_id: Text) -> Review {
+  exercise = access.find_exercise(db, exercise_id)
+  tolerance = access.tolerance_of(db, staff, exercise_id)
+  sheet = access.sheet_to_review(db, staff, exercise_id, student_id)
+  Review {
+    exercise: exercise.brief(exercise_id),
+    student_id,
+    student: account.name_of(db, student_id),
+    history: history.of(db, sheet, exercise.due),
+    findings: sheet.versions.map(version => suspects.examine(version.traverse, tolerance)),
+    basis: Basis(sheet, tolerance),
+  }
+}
+
+export mutation decide(
+  staff: Staff,
+  edit db: State,
+  edit tx: Tx,
+  exercise_id: Text,
+  student_id: Text,
+  seen: Seen<Basis>,
+  verdict: Verdict,
+  comment: Remarks,
+) {
+  // The rules go by the transaction's user, and a proof doesn't know that it's `staff`.
+  instructor_id = tx.user_id
+  access.check_reviewer(instructor_id, student_id)
+
+  var sheet = access.sheet_to_review(db, staff, exercise_id, student_id)
+  seen.check_unchanged(
+    Basis(sheet, access.tolerance_of(db, staff, exercise_id)),
+    message: "This sheet or its tolerance has changed since you saw it. Look again, and then decide.",
+  )
+  version = sheet.versions.size
+  sheet.decide(Decision { version, verdict, comment, instructor_id, made: tx.now })
+  db.sheets.put((exercise_id, student_id), Private(student_id, sheet))
+}

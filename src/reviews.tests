@@ -1,0 +1,120 @@
+import calls { Edit, ExportCall }
+import tasks
+import server/scenarios { TestClient }
+import ./exercises { Terms, meadow_terms, set_meadow }
+import ./account { joined, signed_in }
+import ./main { play }
+import ./my_sheets { hand_in_as, handing_in, history_of }
+import ./people { invited }
+import ./sheet { mended, slipped }
+
+with scenarios
+
+// Ida teaches, and Ann has handed in a version of the meadow loop.
+pub type Camp { pub ida: TestClient, pub ann: TestClient, pub ann_id: Text, pub meadow: Text }
+
+pub fn Camp.new(legs: Str = slipped) -> Camp {
+  ((ida, _), (ann, ann_id)) = (invited("ida", :instructor), invited("ann"))
+  meadow = set_meadow(ida)
+  hand_in_as(ann, meadow, legs)
+  Camp { ida, ann, ann_id, meadow }
+}
+
+pub fn Camp.review(self) -> Review { @ida.send(Server.reviews.one(@meadow, @ann_id)) }
+
+// A decision on Ann's sheet as it is now, which may be sent later.
+pub fn Camp.deciding(self, verdict: Verdict, comment: Remarks = "") -> ExportCall<()> {
+  Server.reviews.decide(@meadow, @ann_id, Seen.of(@review().basis), verdict, comment)
+}
+
+fn Camp.change_terms(self, terms: Terms) {
+  _ = @ida.send(Server.exercises.update(@meadow, Edit.of(meadow_terms, terms)))
+}
+
+test "a suspect is returned and walked again, and the sheet is accepted" {
+  play(() => {
+    camp = Camp()
+    expect camp.review().findings[0].suspects == [1]
+    camp.ida.send(camp.deciding(:returned([1])))
+    expect hand_in_as(camp.ann, camp.meadow, "90/41 0/30 233.1/50") fails e
+      and e.message == "You can only change the legs that were returned."
+
+    hand_in_as(camp.ann, camp.meadow, mended)
+    expect camp.review().findings.map(finding => finding.closes) == [false, true]
+    camp.ida.send(camp.deciding(:accepted))
+    expect hand_in_as(camp.ann, camp.meadow, slipped) fails e
+      and e.message.contains("has been accepted")
+  })
+}
+
+test "a student can't review or decide any sheet" {
+  play(() => {
+    camp = Camp()
+    for student in [copy camp.ann, joined("bo")] {
+      expect student.send(Server.reviews.one(camp.meadow, camp.ann_id)) fails e
+        and e.kind is :forbidden
+      expect student.send(camp.deciding(:accepted)) fails e and e.kind is :forbidden
+    }
+  })
+}
+
+test "a student who is made an instructor still can't review their own sheet" {
+  play(() => {
+    camp = Camp()
+    signed_in("admin").send(Server.people.set_role(camp.ann_id, :instructor))
+    refusal = "Another instructor has to review your sheet."
+    expect camp.ann.send(Server.reviews.one(camp.meadow, camp.ann_id)) fails e
+      and e.message == refusal
+    expect camp.ann.send(camp.deciding(:accepted)) fails e and e.message == refusal
+  })
+}
+
+test "a decision is refused if the sheet or the tolerance has changed since it was seen" {
+  play(() => {
+    camp = Camp()
+    accepting = camp.deciding(:accepted)
+    match each(1, 2, 3) {
+      1 => hand_in_as(camp.ann, camp.meadow, mended)
+      2 => signed_in("admin").send(camp.deciding(:returned([1])))
+      else => camp.change_terms(Terms { ..meadow_terms, unit: :meters })
+    }
+
+    expect camp.ida.send(accepting) fails e and e.message.contains("has changed since you saw it")
+  })
+}
+
+test "a return has to name legs that the sheet has" {
+  play(() => {
+    camp = Camp()
+    expect camp.ida.send(camp.deciding(each(:returned([]), :returned([3])))) fails e
+      and e.message == "Choose which of this sheet's legs to return."
+  })
+}
+
+test "suspects follow the tolerance, and decisions don't" {
+  play(() => {
+    // With its second leg reversed, this still misses by about 2 m in 122.
+    camp = Camp("90/40 180/32 233.1/50")
+    expect camp.review().findings[0].suspects == [1]
+    camp.ida.send(camp.deciding(:returned([1])))
+    camp.change_terms(Terms { ..meadow_terms, tolerance: 1.0 })
+    expect camp.review().findings[0].suspects.is_empty()
+    expect camp.review().history.status is :returned
+  })
+}
+
+test "of two instructors and a student who all act at once, just one succeeds" {
+  play(() => {
+    (camp, admin) = (Camp(), signed_in("admin"))
+    attempts = [
+      (copy camp.ida, camp.deciding(:accepted)),
+      (admin, camp.deciding(:returned([0]))),
+      (copy camp.ann, handing_in(camp.meadow, 1, mended)),
+    ]
+    simulate(only: [], () => {
+      replies = tasks.map_index(attempts.size, at => attempts[at].0.post_call(attempts[at].1))
+      expect replies.count(reply => reply.status() == 200) == 1
+      expect history_of(camp.ann, camp.meadow).revision == 2
+    })
+  })
+}
