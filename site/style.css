@@ -35,8 +35,28 @@ fieldset[name=code] { display: contents }
 .workbench { display: grid; grid-template-columns: minmax(0, 1fr); gap: 1.5rem 2rem; align-items: start }
 .workbench figure { margin: 0 }
 .workbench .stats { grid-template-columns: repeat(3, auto) }
+.workbench .stats dd { font-size: clamp(1.2rem, 2.2vw, 1.75rem) }
 
 @media (min-width: 60rem) {
   .workbench { grid-template-columns: repeat(2, minmax(0, 1fr)) }
   .workbench > figure { position: sticky; top: 4.5rem }
+}
+
+form > footer { align-items: center }
+.stride { max-width: 8rem }
+.leg-list { display: grid; gap: 0.25rem; margin: 0; padding: 0; list-style: none }
+.leg-list > .returned strong { color: var(--marked) }
+.leg-fields { display: grid; flex: 1; grid-template-columns: 3.25rem 1fr 1fr; gap: 0.5rem; align-items: baseline }
+.leg-fields input { width: 100% }
+
+.blank-paper {
+  display: grid;
+  place-items: center;
+  aspect-ratio: 13 / 11;
+  padding: 2rem;
+  border: 1px solid var(--border);
+  border-radius: var(--radius);
+  background: var(--paper);
+  color: var(--muted-foreground);
+  text-align: center;
 }

@@ -1,6 +1,8 @@
 // A student's own sheet, with every version that they've handed in.
 import extra/data_table
 import ../../src/account
+import ../../src/exercise { Brief }
+import ../../src/sheet { Status }
 import ../../src/history { History }
 import ../../src/my_sheets
 import ./layout { BackLink, Shell }
@@ -19,10 +21,14 @@ view SheetScreen(id: Text) at "/sheets/{id}" in Shell {
   <header>
     <hgroup><h1>{@sheet.exercise.title}</h1><p>{words.due(@sheet.exercise.due)}</p></hgroup>
     <StatusBadges status={@history.status} is_late={@history.is_late}/>
+    if @sheet.scope is not :nothing {
+      <a class="button" class.primary={@history.status is not :waiting} href="/sheets/{id}/hand-in">
+        {next_step(@history.status)}
+      </a>
+    }
   </header>
-  if not @sheet.exercise.instructions.is_blank() {
-    <p class="remarks">{@sheet.exercise.instructions}</p>
-  }
+  <Instructions exercise={@sheet.exercise}/>
+  <ReturnNotice history={@history}/>
   if @history.versions.is_empty() {
     <p class="empty">"You haven't handed in this loop yet."</p>
   } else {
@@ -30,6 +36,29 @@ view SheetScreen(id: Text) at "/sheets/{id}" in Shell {
       view panel(at) { <OwnVersion history={@history} at={at}/> }
     </VersionTabs>
     <Logbook history={@history} student={@name}/>
+  }
+}
+
+table next_step(status: Status) -> Str {
+  :not_handed_in => "Enter your loop"
+  :returned      => "Enter the new figures"
+  else           => "Correct it"
+}
+
+pub view Instructions(exercise: Brief) {
+  if not exercise.instructions.is_blank() { <p class="remarks">{exercise.instructions}</p> }
+}
+
+pub view ReturnNotice(history: History) {
+  decision = history.versions.last()?.decisions.last() else return
+
+  if decision.verdict is :returned(legs) {
+    <div class="alert warning">
+      <div>
+        <strong>"{decision.instructor} asks you to walk {words.legs(legs)} again."</strong>
+        if not decision.comment.is_blank() { <p class="remarks">{decision.comment}</p> }
+      </div>
+    </div>
   }
 }
 
