@@ -29,25 +29,33 @@ pub view Closure(traverse: Traverse) {
   </dl>
 }
 
+pub view StrideLine(history: History, at: Int) {
+  live stride = history.versions[at].traverse.stride
+
+  <p class="muted">
+    "Stride: "
+    if history.versions.get(at - 1)?.traverse.stride is some(was) and was != @stride {
+      <del>{words.meters(was)}</del>" "
+    }
+    "{words.meters(@stride)} per pace"
+  </p>
+}
+
 // Shows the newest version until another is chosen. `panel` is given a version's position.
 pub view VersionTabs(history: History, panel: view(Int)) {
   var older: Int? = none
   live newest = history.versions.size - 1
 
-  if @newest > 0 {
-    <tabs.Tabs
-      id="versions"
-      aria-label="Versions"
-      items={history.versions.map(version => version.number - 1)}
-      selected={@older else @newest}
-      on.select={@older = if value == @newest { none } else { value }}
-    >
-      view label(at) { "Version {at + 1}" }
-    </tabs.Tabs>
-    <tabs.Panel id="versions">panel(@older else @newest)</tabs.Panel>
-  } else if @newest == 0 {
-    panel(0)
-  }
+  <tabs.Tabs
+    id="versions"
+    aria-label="Versions"
+    items={history.versions.map(version => version.number - 1)}
+    selected={@older else @newest}
+    on.select={@older = if value == @newest { none } else { value }}
+  >
+    view label(at) { "Version {at + 1}" }
+  </tabs.Tabs>
+  <tabs.Panel id="versions" class="stack">panel(@older else @newest)</tabs.Panel>
 }
 
 // The legs that the last decision about a version returned.

@@ -8,7 +8,7 @@ import ../../src/my_sheets
 import ./layout { BackLink, Shell }
 import ./leg_rows { LegCell }
 import ./plot { Legend, Plot }
-import ./sheet_parts { Closure, Logbook, StatusBadges, VersionTabs, returned_legs }
+import ./sheet_parts { Closure, Logbook, StatusBadges, StrideLine, VersionTabs, returned_legs }
 import ./words
 
 view SheetScreen(id: Text) at "/sheets/{id}" in Shell {
@@ -78,7 +78,7 @@ view OwnVersion(history: History, at: Int) {
       <data_table.Table table={@table} label="Legs" class="legs" cards={false}>
         view cell(row, field) { <LegCell row={row} field={field}/> }
       </data_table.Table>
-      <p class="muted">"Stride: {words.meters(@traverse.stride)} per pace"</p>
+      <StrideLine history={history} at={at}/>
     </div>
   </div>
 }

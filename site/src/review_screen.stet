@@ -1,0 +1,105 @@
+// An instructor's view of one sheet, with its suspects.
+import extra/data_table
+import ../../share/traverse { Leg }
+import ../../src/reviews { Review }
+import ../../src/suspects { Finding }
+import ./decision_form { DecisionForm }
+import ./finding_notice { FindingNotice }
+import ./layout { BackLink, Shell }
+import ./leg_rows { LegCell }
+import ./plot { Legend, Plot }
+import ./sheet_parts { Closure, Logbook, StatusBadges, StrideLine, VersionTabs }
+import ./words
+
+view ReviewScreen(id: Text, student_id: Text) at "/exercises/{id}/sheets/{student_id}" in Shell {
+  live review = await Server.reviews.one(id, student_id)
+
+  <title>"{@review.student}, {@review.exercise.title}"</title>
+  <BackLink href="/exercises/{id}">{@review.exercise.title}</BackLink>
+  <header>
+    <h1>{@review.student}</h1>
+    <StatusBadges status={@review.history.status} is_late={@review.history.is_late}/>
+  </header>
+  <VersionTabs history={@review.history}>
+    view panel(at) { <ReviewedVersion review={@review} at={at}/> }
+  </VersionTabs>
+  <Logbook history={@review.history} student={@review.student}/>
+}
+
+view ReviewedVersion(review: Review, at: Int) {
+  live traverse = review.history.versions[at].traverse
+  live finding = review.findings[at]
+  live is_newest = at == review.findings.size - 1
+  live rows = leg_rows.of(review.history, at)
+  live columns = leg_rows.columns()
+    + [data_table.column("reversed", "Gap if reversed", numeric: true, has_data: false)]
+  live table =
+    data_table.table(@rows, row => row.name, @columns, is_paged: false, selectable: @is_newest)
+
+  // The best suspect is drawn reversed, unless the instructor is trying another leg.
+  var chosen: Int? = none
+  live tried: Int? = if @chosen is some(leg) and leg < @rows.size {
+    leg
+  } else {
+    @finding.suspects.first()
+  }
+
+  live alternative: List<Leg> = if @tried is some(leg) {
+    @traverse.with_reversed(leg).legs
+  } else {
+    []
+  }
+
+  <FindingNotice traverse={@traverse} finding={@finding} tolerance={review.basis.tolerance}/>
+  <div class="workbench">
+    <figure>
+      <Plot
+        stride={@traverse.stride}
+        legs={@traverse.legs}
+        marked={@finding.suspects}
+        alternative={@alternative}
+      />
+      <Legend
+        marked={if @finding.suspects.is_empty() { "" } else { "Suspect" }}
+        alternative={@tried.map(leg => "With leg {leg + 1} reversed") else ""}
+      />
+    </figure>
+    <div class="stack">
+      <Closure traverse={@traverse}/>
+      <data_table.Table table={@table} label="Legs" class="legs" cards={false}>
+        view cell(row, field) {
+          if field == "reversed" {
+            <Reversal
+              finding={@finding}
+              leg={row.position}
+              aria-pressed={@tried == row.position}
+              on.click={@chosen = if @chosen == row.position { none } else { row.position }}
+            />
+          } else {
+            <LegCell row={row} field={field}/>
+          }
+        }
+      </data_table.Table>
+      <StrideLine history={review.history} at={at}/>
+      if @is_newest {
+        <DecisionForm
+          review={review}
+          ticked={@table.selected_rows().map(row => row.position).sorted()}
+          on.decide={@table.clear_selection()}
+        />
+      } else {
+        <p class="muted">
+          "This is an earlier version. Only the newest can be accepted or returned."
+        </p>
+      }
+    </div>
+  </div>
+}
+
+view Reversal(finding: Finding, leg: Int, ...button) {
+  gap = finding.gaps_if_reversed.get(leg) else return
+  if finding.suspects.has(leg) { <span class="badge danger suspect">"Suspect"</span>" " }
+  <button class="ghost small" aria-label="{words.meters(gap)}, draw leg {leg + 1} reversed" ...>
+    {words.meters(gap)}
+  </button>
+}

@@ -1,0 +1,122 @@
+// An instructor reviews a sheet through the page.
+import test_tabs { BrowserTab, css }
+import server/scenarios { becomes_true, wait }
+import ./main { play }
+import ./my_sheets { hand_in_as }
+import ./reviews { Camp }
+import ./sheet { mended }
+import ./sheet_screen { drawn, table_row }
+
+with scenarios, test_tabs
+
+fn open_review(camp: Camp) -> BrowserTab {
+  camp.ida.open_tab("/exercises/{camp.meadow}/sheets/{camp.ann_id}")
+}
+
+fn finding(tab: BrowserTab) -> List<Text> { tab.texts(css(".finding p")) }
+fn logbook(tab: BrowserTab) -> List<Text> { tab.texts(css(".logbook p")) }
+
+test "an instructor sees the suspect and the loop that it would make, and its student doesn't" {
+  play(() => {
+    // This ends 82 m west of its start and 1 m north.
+    camp = Camp("0/82 270/41 180/81 270/20 270/21")
+    tab = open_review(camp)
+    expect finding(tab) == [
+      "Leg 2 is a suspect.",
+      "If leg 2 was 090° and not 270°, the gap is 1.00 m.",
+      "The tolerance of 2.0% allows this loop a gap of 4.90 m.",
+    ]
+    expect table_row(tab, 2)[1..] == ["Leg 2", "270°", "41", "41.00 m", "Suspect 1.00 m"]
+    expect table_row(tab, 4)[1..] == ["Leg 4", "270°", "20", "20.00 m", "42.01 m"]
+    expect tab.texts(css(".plot .marked")) == ["2"]
+
+    student = camp.ann.open_tab("/sheets/{camp.meadow}")
+    expect student.count(css(".marked, .alternative, .suspect, .finding")) == 0
+    student.visit(tab.address())
+    expect student.count(css(".plot")) == 0
+  })
+}
+
+test "any leg can be drawn reversed" {
+  play(() => {
+    // With its first leg reversed, this square lies south of its start. A meter is drawn as 2.
+    tab = open_review(Camp("0/41 90/41 180/82 270/41 0/41"))
+    expect tab.count(css(".alternative")) == 0
+    tab.click("82.00 m, draw leg 1 reversed")
+    expect tab.is_visible("With leg 1 reversed")
+    expect drawn(tab, ".alternative line:first-child") == "219 138 219 220"
+  })
+}
+
+test "the finding says when a loop closes, has several suspects, or has none" {
+  play(() => {
+    (legs, headline) = each(
+      (mended, "This loop closes."),
+      (
+        "90/40 0/50 233.1/50",
+        "This loop doesn't close, and no single reversed bearing explains it.",
+      ),
+      (
+        "0/50 90/50 180/50 90/50",
+        "The suspects are legs 2 and 4. Any one of them would explain the gap.",
+      ),
+    )
+    expect finding(open_review(Camp(legs)))[0] == headline
+  })
+}
+
+test "an instructor returns legs, and accepts the next version" {
+  play(() => {
+    camp = Camp()
+    (tab, student) = (open_review(camp), camp.ann.open_tab("/sheets/{camp.meadow}"))
+    tab.click("Select Leg 3")
+    tab.click("Select Leg 2")
+    tab.type("Comment to the student (optional)", "Mind the fence.")
+    tab.click("Return legs 2 and 3")
+    expect becomes_true(15s, () => student.is_visible("ida asks you to walk legs 2 and 3 again."))
+    expect student.has_text(css(".alert"), "Mind the fence.")
+
+    hand_in_as(camp.ann, camp.meadow, mended)
+    tab.reload()
+    tab.set_network(:lost_reply(1))
+    tab.click("Accept the sheet")
+    wait(45s)
+    expect logbook(student) == [
+      "ann handed in version 1",
+      "ida returned legs 2 and 3",
+      "ann handed in version 2",
+      "ida accepted version 2",
+    ]
+    expect student.is_visible("Accepted") and not student.is_visible("Correct it")
+
+    tab.click("Version 1")
+    expect finding(tab)[0] == "Leg 2 is a suspect." and not tab.is_visible("Accept the sheet")
+  })
+}
+
+test "accepting a loop that doesn't close has to be confirmed" {
+  play(() => {
+    camp = Camp()
+    tab = open_review(camp)
+    tab.click("Accept the sheet")
+    tab.click("Cancel")
+    expect camp.review().history.status is :waiting
+    tab.click("Accept the sheet")
+    tab.click("Accept anyway")
+    expect camp.review().history.status is :accepted
+  })
+}
+
+test "a version that comes while the sheet is open isn't accepted unseen" {
+  play(() => {
+    camp = Camp(mended)
+    tab = open_review(camp)
+    hand_in_as(camp.ann, camp.meadow, "90/41 0/30 233.1/50")
+    expect becomes_true(15s, () => tab.is_visible("Version 2"))
+    tab.click("Accept the sheet")
+    expect tab.has_text(css("form"), "has changed since")
+    expect camp.review().history.status is :waiting
+    tab.click("Accept the sheet")
+    expect logbook(tab).last() == "ida accepted version 2"
+  })
+}
