@@ -65,6 +65,17 @@ pub fn sheet_to_review(db: State, staff: Staff, exercise_id: Str, student_id: St
   stored.read(private_rows.read_as(student_id)) else panic("a sheet is kept under its owner's id")
 }
 
+// All of an exercise's sheets but the instructor's own, by student id.
+pub fn sheets_to_review(db: State, staff: Staff, exercise_id: Str) -> Map<Text, Sheet> {
+  var sheets = Map<Text, Sheet>()
+  for (_, student_id) in db.sheets.all().under(exercise_id).keys() {
+    if student_id == staff.id { continue }
+    sheets[student_id] = sheet_to_review(db, staff, exercise_id, student_id)
+  }
+
+  sheets
+}
+
 // A student who is made an instructor mustn't see their own suspects, or accept their own sheet.
 pub fn check_reviewer(reviewer_id: Str, student_id: Str) {
   if reviewer_id == student_id {

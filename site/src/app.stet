@@ -9,6 +9,7 @@ import ./hand_in_screen
 import ./home_screen
 import ./people_screen
 import ./reset_screens
+import ./results_screen
 import ./review_screen
 import ./sheet_screen
 import ./sign_in { SignInForm }

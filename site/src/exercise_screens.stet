@@ -17,8 +17,8 @@ view NewExerciseScreen() at "/new-exercise" in Shell {
     edits={edit @draft}
     key={1}
     on.submit={
-      _ = await Server.exercises.add(form)
-      router.push("/")
+      id = await Server.exercises.add(form)
+      router.push("/exercises/{id}")
     }
   >
     <TermsFields terms={edit @draft}/>
@@ -47,7 +47,7 @@ view EditExerciseScreen(id: Text) at "/exercises/{id}/edit" in Shell {
     key={id}
     on.submit={
       await Server.exercises.update(id, form)
-      router.push("/")
+      router.push("/exercises/{id}")
     }
   >
     <TermsFields terms={edit @draft}/>

@@ -4,12 +4,7 @@ import ../../src/suspects { Finding }
 import ./words
 
 pub view FindingNotice(traverse: Traverse, finding: Finding, tolerance: Str) {
-  <div
-    class="alert finding"
-    class.success={finding.closes}
-    class.warning={not finding.suspects.is_empty()}
-    class.danger={not finding.closes and finding.suspects.is_empty()}
-  >
+  <div class="alert finding {words.tone(finding.closes, finding.suspects)}">
     <div>
       <p><strong>{headline(finding)}</strong></p>
       for at in finding.suspects {

@@ -1,6 +1,7 @@
 // An instructor's view of one sheet, with its suspects.
 import extra/data_table
 import ../../share/traverse { Leg }
+import ../../src/results
 import ../../src/reviews { Review }
 import ../../src/suspects { Finding }
 import ./decision_form { DecisionForm }
@@ -19,11 +20,24 @@ view ReviewScreen(id: Text, student_id: Text) at "/exercises/{id}/sheets/{studen
   <header>
     <h1>{@review.student}</h1>
     <StatusBadges status={@review.history.status} is_late={@review.history.is_late}/>
+    <NextWaiting exercise_id={id} other_than={student_id}/>
   </header>
   <VersionTabs history={@review.history}>
     view panel(at) { <ReviewedVersion review={@review} at={at}/> }
   </VersionTabs>
   <Logbook history={@review.history} student={@review.student}/>
+}
+
+// Links to the sheet that has waited longest, so that an instructor can work through the pile.
+view NextWaiting(exercise_id: Str, other_than: Str) {
+  live everyone = Server.results.for_exercise(exercise_id)
+
+  students = @everyone?.students else return
+  waiting = students.filter(student => student.status is :waiting and student.id != other_than)
+
+  if waiting.min_by(student => student.newest?.handed_in else Moment.epoch()) is some(next) {
+    <a class="button" href="/exercises/{exercise_id}/sheets/{next.id}">"Next: {next.name}"</a>
+  }
 }
 
 view ReviewedVersion(review: Review, at: Int) {
@@ -98,7 +112,7 @@ view ReviewedVersion(review: Review, at: Int) {
 
 view Reversal(finding: Finding, leg: Int, ...button) {
   gap = finding.gaps_if_reversed.get(leg) else return
-  if finding.suspects.has(leg) { <span class="badge danger suspect">"Suspect"</span>" " }
+  if finding.suspects.has(leg) { <span class="badge warning suspect">"Suspect"</span>" " }
   <button class="ghost small" aria-label="{words.meters(gap)}, draw leg {leg + 1} reversed" ...>
     {words.meters(gap)}
   </button>

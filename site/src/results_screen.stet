@@ -1,0 +1,86 @@
+// An instructor's view of one exercise, with a row for each student.
+import extra/data_table { DataTable, FilterOption }
+import widgets/relative_time { RelativeTime }
+import ../../src/results { Results }
+import ../../src/sheet { Status }
+import ./layout { BackLink, Shell }
+import ./plot { Thumbnail }
+import ./result_rows { ResultRow }
+import ./sheet_parts { StatusBadges }
+import ./sheet_screen { Instructions }
+import ./words
+
+view ResultsScreen(id: Text) at "/exercises/{id}" in Shell {
+  live results = await Server.results.for_exercise(id)
+
+  <title>{@results.exercise.title}</title>
+  <BackLink href="/">"All exercises"</BackLink>
+  <header>
+    <hgroup>
+      <h1>{@results.exercise.title}</h1>
+      <p>"{words.due(@results.exercise.due)} · Tolerance {@results.tolerance}"</p>
+    </hgroup>
+    <a class="button" href="/exercises/{id}/edit">"Edit"</a>
+  </header>
+  <Instructions exercise={@results.exercise}/>
+  <dl class="stats">
+    for status in Status.all key status {
+      <div>
+        <dt>{words.status(status)}</dt>
+        <dd>"{@results.students.count(student => student.status == status)}"</dd>
+      </div>
+    }
+  </dl>
+  <ResultsTable results={@results}/>
+}
+
+view ResultsTable(results: Results) {
+  live statuses = Status.all.map(it => FilterOption { value: it.name, label: words.status(it) })
+  live columns = [
+    data_table.column("name", "Student", also_shows: ["email"]),
+    data_table.column("loop", "Loop", cell_class: "card-top", has_data: false),
+    data_table.column("status", "Status", options: @statuses),
+    data_table.column("gap", "Gap"),
+    data_table.column("error", "Closure error"),
+    data_table.column("finding", "Finding", cell_class: "wrap"),
+    data_table.column("versions", "Versions"),
+    data_table.column("handed_in", "Handed in"),
+  ]
+  live rows = results.students.map(student => ResultRow(student))
+
+  // The sheet that has waited longest comes first.
+  live table =
+    data_table.table(@rows, row => row.id, @columns, default_sort: "status,handed_in,name")
+
+  <DataTable table={@table} label="Students" empty="No students have joined yet.">
+    view cell(row, field) {
+      <ResultCell results={results} row={row} field={field}/>
+    }
+  </DataTable>
+}
+
+view ResultCell(results: Results, row: ResultRow, field: Str) {
+  live newest = results.students.first_where(student => student.id == row.id)?.newest
+
+  if field == "name" {
+    if @newest is none {
+      <span class="student">{row.name}</span>
+    } else {
+      <a class="student row-link" href="/exercises/{results.exercise.id}/sheets/{row.id}">
+        {row.name}
+      </a>
+    }
+    <small class="muted email">{row.email}</small>
+  } else if field == "status" {
+    <StatusBadges status={row.status} is_late={row.is_late}/>
+  } else if @newest is some(version) {
+    match field {
+      "loop" => <Thumbnail traverse={version.traverse}/>
+      "gap" => "{words.meters(version.traverse.gap())}"
+      "error" => "{version.traverse.gap_percent()}%"
+      "finding" => <span class={words.tone(version.closes, version.suspects)}>{row.finding}</span>
+      "versions" => "{version.number}"
+      else => <RelativeTime at={version.handed_in} is_past={true}/>
+    }
+  }
+}

@@ -1,0 +1,72 @@
+import test_tabs { css }
+import server/scenarios
+import ./account { joined, signed_in }
+import ./exercises { set_meadow }
+import ./main { play }
+import ./my_sheets { hand_in_as }
+import ./people { invited }
+import ./reviews { Camp }
+import ./sheet { mended, slipped }
+
+with scenarios, test_tabs
+
+// Ann's sheet has been returned, Cy's and then Bo's are waiting, and Di has handed in nothing.
+pub fn busy_camp() -> Camp {
+  camp = Camp()
+  camp.ida.send(camp.deciding(:returned([1])))
+  (bo, cy, _) = (joined("bo"), joined("cy"), joined("di"))
+  hand_in_as(bo, camp.meadow, slipped)
+  hand_in_as(cy, camp.meadow, "0/60 90/50 180/40 270/50")
+  hand_in_as(bo, camp.meadow, "0/52 90/50 180/48 270/50")
+  camp
+}
+
+test "each student's newest version is listed, starting with the one that has waited longest" {
+  play(() => {
+    camp = busy_camp()
+    tab = camp.ida.open_tab("/exercises/{camp.meadow}")
+    expect tab.texts(css(".stats dd")) == ["2", "1", "0", "1"]
+    expect tab.texts(css(".student")) == ["cy", "bo", "ann", "di"]
+    expect [1, 2, 3, 4].map(n => tab.texts(css("tbody tr:nth-child({n}) > *"))[2..7].join("|")) == [
+      "Awaiting review|20.00 m|10.0%|Unexplained gap|1",
+      "Awaiting review|4.00 m|2.0%|Closes|2",
+      "Returned|60.02 m|50.1%|Suspect leg 2|1",
+      "Not handed in||||",
+    ]
+
+    // The table follows what's handed in while it's open.
+    hand_in_as(camp.ann, camp.meadow, mended)
+    expect scenarios.becomes_true(15s, () => tab.texts(css(".stats dd")) == ["3", "0", "0", "1"])
+
+    tab.click("ann")
+    tab.click("Next: cy")
+    expect tab.texts(css("h1")) == ["cy"] and tab.is_visible("Next: bo")
+  })
+}
+
+test "another exercise's sheets aren't counted" {
+  play(() => {
+    camp = Camp(mended)
+    results = camp.ida.send(Server.results.for_exercise(set_meadow(camp.ida)))
+    expect results.students.map(it => (it.name, it.status)) == [("ann", :not_handed_in)]
+  })
+}
+
+test "someone who has left is listed only if they handed in a sheet" {
+  play(() => {
+    (camp, (_, bo_id)) = (Camp(), invited("bo"))
+    for id in [copy camp.ann_id, bo_id] { camp.ida.send(Server.people.set_disabled(id, true)) }
+    expect camp.ida.send(Server.results.for_exercise(camp.meadow)).students.map(it => it.name)
+      == ["ann"]
+  })
+}
+
+test "a student can't see the results, or their own once they're an instructor" {
+  play(() => {
+    camp = Camp()
+    asking = Server.results.for_exercise(camp.meadow)
+    expect camp.ann.send(asking) fails e and e.kind is :forbidden
+    signed_in("admin").send(Server.people.set_role(camp.ann_id, :instructor))
+    expect camp.ann.send(asking).students.is_empty() and camp.ida.send(asking).students.size == 1
+  })
+}
