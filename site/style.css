@@ -17,6 +17,15 @@
 
 .back { display: inline-flex; align-items: center; gap: 0.35rem; text-decoration: none }
 .short-form { max-width: 34rem }
+
+.welcome { display: grid; gap: 2rem; max-width: 60rem; margin-inline: auto; padding: 8vh 1rem 2rem }
+.welcome h1 { font-size: clamp(2rem, 5vw, 3rem) }
+
+@media (min-width: 48rem) {
+  .welcome { grid-template-columns: 22rem 1fr; align-items: start }
+  .welcome > hgroup { grid-column: 1 / -1 }
+}
+
 .sign-in { width: 100%; max-width: 24rem; margin-inline: auto }
 .signed-out { visibility: hidden }
 .sign-in-again { width: 26rem; border: 0; background: none; box-shadow: none }

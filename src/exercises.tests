@@ -22,7 +22,7 @@ test "an instructor sets an exercise, changes it and deletes it" with scenarios,
     expect tab.is_visible("Enter a tolerance from 0.1 to 99.9.")
     tab.type("Tolerance", "2")
     tab.click("Set exercise")
-    id = copy ann.send(Server.camp.exercises())[0].id
+    id = copy ann.send(Server.camp.exercises())[0].exercise.id
     expect admin.send(Server.exercises.terms(id)) == meadow_terms
 
     tab.click("Edit")
