@@ -51,6 +51,16 @@ fieldset[name=code] { display: contents }
   .workbench > figure { position: sticky; top: 4.5rem }
 }
 
+.finding p { margin: 0.15rem 0 }
+.tally { margin-block: 0.75rem }
+.legs :is(strong, button, .badge) { white-space: nowrap }
+.legs button[aria-pressed=true] { outline: 2px dashed var(--alternative); outline-offset: -1px }
+
+/* A phone has no room for both of the last two columns, so the distance goes. */
+@media (max-width: 40rem) {
+  .legs.reviewed tr > :nth-last-child(2) { display: none }
+}
+
 form > footer { align-items: center }
 .stride { max-width: 8rem }
 .leg-list { display: grid; gap: 0.25rem; margin: 0; padding: 0; list-style: none }

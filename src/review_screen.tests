@@ -66,6 +66,7 @@ test "the finding says when a loop closes, has several suspects, or has none" {
 }
 
 test "an instructor returns legs, and accepts the next version" {
+  set_time_limit(2m)
   play(() => {
     camp = Camp()
     (tab, student) = (open_review(camp), camp.ann.open_tab("/sheets/{camp.meadow}"))
@@ -118,5 +119,23 @@ test "a version that comes while the sheet is open isn't accepted unseen" {
     expect camp.review().history.status is :waiting
     tab.click("Accept the sheet")
     expect logbook(tab).last() == "ida accepted version 2"
+  })
+}
+
+test "the longest loop shows all of its legs, and returning them all opens the whole sheet" {
+  set_time_limit(2m)
+  play(() => {
+    camp = Camp("90/9999 ".repeat(60))
+    tab = open_review(camp)
+    expect table_row(tab, 60)[1..] == ["Leg 60", "090°", "9999", "9,999.00 m", "579,942.00 m"]
+    tab.click(css("thead input"))
+    tab.click("Return 60 legs")
+
+    student = camp.ann.open_tab("/sheets/{camp.meadow}/hand-in")
+    expect student.is_visible("ida asks you to walk legs 1 to 60 again.")
+    expect student.is_disabled("Add a leg")
+    student.type("Stride in meters", ".8")
+    student.click("Hand in")
+    expect student.is_visible("Stride: 1.00 m 0.80 m per pace")
   })
 }

@@ -12,7 +12,7 @@ with scenarios, test_tabs
 pub fn figures(tab: BrowserTab) -> List<Text> { tab.texts(css(".stats dd")) }
 
 pub fn table_row(tab: BrowserTab, number: Int) -> List<Text> {
-  tab.texts(css("tbody tr[aria-rowindex='{number + 1}'] > *"))
+  tab.texts(css("tbody tr:nth-child({number}) > *"))
 }
 
 // Where a line of the plot begins and ends.

@@ -7,23 +7,24 @@ import ../../src/reviews { Review }
 import ../../src/sheet { Verdict }
 import ./words
 
+// Which button was pressed.
+type Outcome = accepted | returned
+
 pub view DecisionForm(review: Review, ticked: [Int], on.decide) {
   live decision = calls.deciding_on(review.basis)
-  live is_accepted = review.history.status is :accepted
+  live status = review.history.status
 
   // Returns false if the instructor thinks better of it.
-  fn decide(comment: Remarks) -> Bool {
-    verdict: Verdict = if ticked.is_empty() { :accepted } else { :returned(ticked) }
-    if verdict is :accepted and review.findings.last()?.closes == false {
+  fn decide(outcome: Outcome, comment: Remarks) -> Bool {
+    verdict: Verdict = if outcome is :accepted { :accepted } else { :returned(ticked) }
+    if outcome is :accepted and review.findings.last()?.closes == false {
       is_sure = await dialog.confirm("Accept a loop that doesn't close?", accept: "Accept anyway")
       if not is_sure { return false }
     }
 
-    await Server.reviews.decide(
-      review.exercise.id, review.student_id, @decision.seen, verdict, comment,
-    )
-    outcome = if verdict is :accepted { "accepted" } else { "returned" }
-    toasts.show("{review.student}'s sheet has been {outcome}.", kind: :success)
+    Review { exercise, student_id, student, .. } = review
+    await Server.reviews.decide(exercise.id, student_id, @decision.seen, verdict, comment)
+    toasts.show("{student}'s sheet has been {outcome.name}.", kind: :success)
     true
   }
 
@@ -38,7 +39,7 @@ pub view DecisionForm(review: Review, ticked: [Int], on.decide) {
   >
     <hgroup>
       <h2>
-        if review.history.status is :waiting { "Your decision" } else { "Change the decision" }
+        if @status is :waiting { "Your decision" } else { "Change the decision" }
       </h2>
       <p>
         "Tick the legs to be walked again. Tick them all to let the stride or the number of legs change too."
@@ -48,15 +49,30 @@ pub view DecisionForm(review: Review, ticked: [Int], on.decide) {
       <label>"Comment to the student (optional)" <textarea name="comment"></textarea></label>
     </div>
     <footer>
-      <button class="primary" disabled={ticked.is_empty() and @is_accepted}>
-        if ticked.is_empty() {
-          "Accept the sheet"
-        } else if ticked.size <= 3 {
-          "Return {words.legs(ticked)}"
-        } else {
-          "Return {ticked.size} legs"
-        }
+      <button
+        name="outcome"
+        value="returned"
+        class.primary={not ticked.is_empty()}
+        disabled={ticked.is_empty()}
+      >
+        {return_label(ticked)}
+      </button>
+      <button
+        name="outcome"
+        value="accepted"
+        class.primary={ticked.is_empty() and @status is :waiting}
+        disabled={not ticked.is_empty() or @status is :accepted}
+      >
+        "Accept the sheet"
       </button>
     </footer>
   </form>
+}
+
+fn return_label(ticked: [Int]) -> Text {
+  match ticked.size {
+    0 => "Return legs"
+    1..=3 => "Return {words.legs(ticked)}"
+    else => "Return {ticked.size} legs"
+  }
 }

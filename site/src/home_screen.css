@@ -9,6 +9,7 @@
 .card { position: relative; display: flex; align-items: center; gap: 1rem; padding: 0.875rem }
 .card:hover { border-color: var(--primary) }
 .summary { display: grid; gap: 0.35rem; min-width: 0 }
+.summary p { margin: 0 }
 
 /* The title's link covers its whole card. */
 h2 { font: 600 1.25rem var(--font-heading); overflow-wrap: anywhere }

@@ -1,7 +1,7 @@
 // The rows and cells of a table of one version's legs.
 import fields
-import extra/data_table { Column }
-import ../../share/traverse { Leg }
+import extra/data_table { Column, Query }
+import ../../share/traverse { Leg, max_legs }
 import ../../src/history { History }
 import ./sheet_parts { returned_legs }
 import ./words
@@ -47,12 +47,14 @@ fn earlier_leg(history: History, version_at: Int, at: Int) -> Leg? {
   if earlier.size == history.versions[version_at].traverse.legs.size { earlier[at] } else { none }
 }
 
+pub const all_on_one_page = Query { page_size: max_legs }
+
 // A loop's legs only make sense in order, so none of these sorts.
 pub fn columns() -> List<Column> {
   [
-    data_table.column("name", "Leg", sortable: false),
-    data_table.column("bearing", "Bearing", sortable: false, numeric: true),
-    data_table.column("paces", "Paces", sortable: false),
+    data_table.column("name", "Leg", sortable: false, cell_class: "wrap"),
+    data_table.column("bearing", "Bearing", sortable: false, numeric: true, cell_class: "wrap"),
+    data_table.column("paces", "Paces", sortable: false, cell_class: "wrap"),
     data_table.column("distance", "Distance", sortable: false, numeric: true),
   ]
 }

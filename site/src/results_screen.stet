@@ -23,7 +23,7 @@ view ResultsScreen(id: Text) at "/exercises/{id}" in Shell {
     <a class="button" href="/exercises/{id}/edit">"Edit"</a>
   </header>
   <Instructions exercise={@results.exercise}/>
-  <dl class="stats">
+  <dl class="stats tally">
     for status in Status.all key status {
       <div>
         <dt>{words.status(status)}</dt>
@@ -70,7 +70,7 @@ view ResultCell(results: Results, row: ResultRow, field: Str) {
         {row.name}
       </a>
     }
-    <small class="muted email">{row.email}</small>
+    <small class="muted">{row.email}</small>
   } else if field == "status" {
     <StatusBadges status={row.status} is_late={row.is_late}/>
   } else if @newest is some(version) {

@@ -45,10 +45,22 @@ view ReviewedVersion(review: Review, at: Int) {
   live finding = review.findings[at]
   live is_newest = at == review.findings.size - 1
   live rows = leg_rows.of(review.history, at)
-  live columns = leg_rows.columns()
-    + [data_table.column("reversed", "Gap if reversed", numeric: true, has_data: false)]
-  live table =
-    data_table.table(@rows, row => row.name, @columns, is_paged: false, selectable: @is_newest)
+  live columns = leg_rows.columns() + [
+    data_table.column(
+      "reversed",
+      "Gap if reversed",
+      numeric: true,
+      cell_class: "wrap",
+      has_data: false,
+    ),
+  ]
+  live table = data_table.table(
+    @rows,
+    row => row.name,
+    @columns,
+    leg_rows.all_on_one_page,
+    selectable: @is_newest,
+  )
 
   // The best suspect is drawn reversed, unless the instructor is trying another leg.
   var chosen: Int? = none
@@ -80,7 +92,7 @@ view ReviewedVersion(review: Review, at: Int) {
     </figure>
     <div class="stack">
       <Closure traverse={@traverse}/>
-      <data_table.Table table={@table} label="Legs" class="legs" cards={false}>
+      <data_table.Table table={@table} label="Legs" class="legs reviewed" cards={false}>
         view cell(row, field) {
           if field == "reversed" {
             <Reversal
@@ -94,7 +106,14 @@ view ReviewedVersion(review: Review, at: Int) {
           }
         }
       </data_table.Table>
-      <StrideLine history={review.history} at={at}/>
+      <div class="row">
+        <StrideLine history={review.history} at={at}/>
+        <p class="muted end">"Press a gap to draw that leg reversed."</p>
+      </div>
+      note = review.history.versions[at].note
+      if not note.is_blank() {
+        <p class="remarks">"{review.student} notes: " <i>{note}</i></p>
+      }
       if @is_newest {
         <DecisionForm
           review={review}
@@ -113,7 +132,7 @@ view ReviewedVersion(review: Review, at: Int) {
 view Reversal(finding: Finding, leg: Int, ...button) {
   gap = finding.gaps_if_reversed.get(leg) else return
   if finding.suspects.has(leg) { <span class="badge warning suspect">"Suspect"</span>" " }
-  <button class="ghost small" aria-label="{words.meters(gap)}, draw leg {leg + 1} reversed" ...>
+  <button class="small" aria-label="{words.meters(gap)}, draw leg {leg + 1} reversed" ...>
     {words.meters(gap)}
   </button>
 }

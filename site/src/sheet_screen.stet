@@ -66,7 +66,8 @@ view OwnVersion(history: History, at: Int) {
   live traverse = history.versions[at].traverse
   live returned = returned_legs(history.versions[at])
   live rows = leg_rows.of(history, at)
-  live table = data_table.table(@rows, row => row.name, leg_rows.columns(), is_paged: false)
+  live table =
+    data_table.table(@rows, row => row.name, leg_rows.columns(), leg_rows.all_on_one_page)
 
   <div class="workbench">
     <figure>

@@ -5,10 +5,15 @@ import ../../src/sheet { Status }
 
 pub fn meters(distance: Meters) -> Text { "{locale.number(distance, decimals: 2)} m" }
 
-// Names legs by their numbers, as in "leg 2" or "legs 2 and 5".
+// Names legs by their numbers, as in "leg 2", "legs 2 and 5" or "legs 1 to 8".
 pub fn legs(positions: [Int]) -> Text {
+  count = positions.size
+  if count > 2 and count.all_below(at => positions[at] == positions[0] + at) {
+    return "legs {positions[0] + 1} to {positions[0] + count}"
+  }
+
   numbers = locale.list(positions.map(at => "{at + 1}"))
-  if positions.size == 1 { "leg {numbers}" } else { "legs {numbers}" }
+  if count == 1 { "leg {numbers}" } else { "legs {numbers}" }
 }
 
 pub fn due(deadline: Moment?) -> Text {
