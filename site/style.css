@@ -53,11 +53,13 @@ fieldset[name=code] { display: contents }
 
 .finding p { margin: 0.15rem 0 }
 .tally { margin-block: 0.75rem }
+.legs :is(th, td) { white-space: normal }
 .legs :is(strong, button, .badge) { white-space: nowrap }
 .legs button[aria-pressed=true] { outline: 2px dashed var(--alternative); outline-offset: -1px }
 
 /* A phone has no room for both of the last two columns, so the distance goes. */
 @media (max-width: 40rem) {
+  .legs tr > * { padding-inline: 0.4rem }
   .legs.reviewed tr > :nth-last-child(2) { display: none }
 }
 

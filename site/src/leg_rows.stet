@@ -52,9 +52,9 @@ pub const all_on_one_page = Query { page_size: max_legs }
 // A loop's legs only make sense in order, so none of these sorts.
 pub fn columns() -> List<Column> {
   [
-    data_table.column("name", "Leg", sortable: false, cell_class: "wrap"),
-    data_table.column("bearing", "Bearing", sortable: false, numeric: true, cell_class: "wrap"),
-    data_table.column("paces", "Paces", sortable: false, cell_class: "wrap"),
+    data_table.column("name", "Leg", sortable: false),
+    data_table.column("bearing", "Bearing", sortable: false, numeric: true),
+    data_table.column("paces", "Paces", sortable: false),
     data_table.column("distance", "Distance", sortable: false, numeric: true),
   ]
 }

@@ -45,15 +45,8 @@ view ReviewedVersion(review: Review, at: Int) {
   live finding = review.findings[at]
   live is_newest = at == review.findings.size - 1
   live rows = leg_rows.of(review.history, at)
-  live columns = leg_rows.columns() + [
-    data_table.column(
-      "reversed",
-      "Gap if reversed",
-      numeric: true,
-      cell_class: "wrap",
-      has_data: false,
-    ),
-  ]
+  live columns = leg_rows.columns()
+    + [data_table.column("reversed", "Gap if reversed", numeric: true, has_data: false)]
   live table = data_table.table(
     @rows,
     row => row.name,
