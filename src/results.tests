@@ -44,6 +44,23 @@ test "each student's newest version is listed, starting with the one that has wa
   })
 }
 
+test "the table can be downloaded for a gradebook" {
+  play(() => {
+    camp = busy_camp()
+    tab = camp.ida.open_tab("/exercises/{camp.meadow}")
+    tab.click("Download")
+    [file] = tab.downloads() else never
+    expect file.name == "Meadow loop.csv" and file.body.starts_with("\u{feff}")
+    expect file.text().replace(`"`, "").lines() == [
+      "Student,Email,Status,Late,Versions,Gap (m),Closure error (%),Finding",
+      "cy,cy@example.com,Awaiting review,No,1,20.00,10.0,Unexplained gap",
+      "bo,bo@example.com,Awaiting review,No,2,4.00,2.0,Closes",
+      "ann,ann@example.com,Returned,No,1,60.02,50.1,Suspect leg 2",
+      "di,di@example.com,Not handed in,No,,,,",
+    ]
+  })
+}
+
 test "another exercise's sheets aren't counted" {
   play(() => {
     camp = Camp(mended)

@@ -1,4 +1,5 @@
-// The rows of the table of a class's results.
+// The rows of the table of a class's results, on the screen and in a spreadsheet.
+import csv
 import fields
 import ../../share/traverse { Meters, Percent }
 import ../../src/results { Newest, StudentResult }
@@ -43,4 +44,28 @@ fn finding(version: Newest) -> Text {
   } else {
     "Suspect {words.legs(version.suspects)}"
   }
+}
+
+const headings: List<Text> = [
+  "Student", "Email", "Status", "Late", "Versions", "Gap (m)", "Closure error (%)", "Finding",
+]
+
+pub fn spreadsheet(rows: [ResultRow]) -> Text {
+  var writer = csv.Writer.for_people(',', [:words, :words])
+  writer.write_row(headings)
+  for row in rows {
+    writer.write_row([
+      row.name,
+      row.email,
+      words.status(row.status),
+      if row.is_late { "Yes" } else { "No" },
+      row.versions.map(count => "{count}") else "",
+      row.gap.map(gap => "{gap}") else "",
+      row.error.map(error => "{error}") else "",
+      row.finding,
+    ])
+  }
+
+  // Without the byte-order mark, Excel garbles names that have accents.
+  "\u{feff}{writer.take_text()}"
 }

@@ -1,4 +1,6 @@
 // An instructor's view of one exercise, with a row for each student.
+import browser
+import icons { Icon }
 import extra/data_table { DataTable, FilterOption }
 import widgets/relative_time { RelativeTime }
 import ../../src/results { Results }
@@ -52,9 +54,17 @@ view ResultsTable(results: Results) {
   live table =
     data_table.table(@rows, row => row.id, @columns, default_sort: "status,handed_in,name")
 
+  fn download() {
+    text = result_rows.spreadsheet(@table.matching_rows())
+    Files.download(File([text], "{results.exercise.title}.csv"))
+  }
+
   <DataTable table={@table} label="Students" empty="No students have joined yet.">
     view cell(row, field) {
       <ResultCell results={results} row={row} field={field}/>
+    }
+    view buttons() {
+      <button on.click={download()}><Icon name={icons.download}/>"Download"</button>
     }
   </DataTable>
 }
