@@ -95,6 +95,20 @@ test "an instructor returns legs, and accepts the next version" {
   })
 }
 
+test "ticks and a comment last through a look at an earlier version" {
+  play(() => {
+    camp = Camp()
+    hand_in_as(camp.ann, camp.meadow, mended)
+    tab = open_review(camp)
+    tab.click("Select Leg 1")
+    tab.type("Comment to the student (optional)", "Count again.")
+    tab.click("Version 1")
+    tab.click("Version 2")
+    tab.click("Return leg 1")
+    expect tab.texts(css(".logbook blockquote")) == ["Count again."]
+  })
+}
+
 test "accepting a loop that doesn't close has to be confirmed" {
   play(() => {
     camp = Camp()

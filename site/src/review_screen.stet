@@ -47,13 +47,8 @@ view ReviewedVersion(review: Review, at: Int) {
   live rows = leg_rows.of(review.history, at)
   live columns = leg_rows.columns()
     + [data_table.column("reversed", "Gap if reversed", numeric: true, has_data: false)]
-  live table = data_table.table(
-    @rows,
-    row => row.name,
-    @columns,
-    leg_rows.all_on_one_page,
-    selectable: @is_newest,
-  )
+  live table =
+    data_table.table(@rows, row => row.name, @columns, leg_rows.all_on_one_page, selectable: true)
 
   // The best suspect is drawn reversed, unless the instructor is trying another leg.
   var chosen: Int? = none
@@ -85,7 +80,13 @@ view ReviewedVersion(review: Review, at: Int) {
     </figure>
     <div class="stack">
       <Closure traverse={@traverse}/>
-      <data_table.Table table={@table} label="Legs" class="legs reviewed" cards={false}>
+      <data_table.Table
+        table={@table}
+        label="Legs"
+        class="legs reviewed"
+        class.earlier={not @is_newest}
+        cards={false}
+      >
         view cell(row, field) {
           if field == "reversed" {
             <Reversal
@@ -107,13 +108,16 @@ view ReviewedVersion(review: Review, at: Int) {
       if not note.is_blank() {
         <p class="remarks">"{review.student} notes: " <i>{note}</i></p>
       }
-      if @is_newest {
+
+      // This is only hidden, so that a comment lasts while an earlier version is looked at.
+      <div hidden={not @is_newest}>
         <DecisionForm
           review={review}
           ticked={@table.selected_rows().map(row => row.position).sorted()}
           on.decide={@table.clear_selection()}
         />
-      } else {
+      </div>
+      if not @is_newest {
         <p class="muted">
           "This is an earlier version. Only the newest can be accepted or returned."
         </p>
