@@ -1,16 +1,18 @@
+import calls { Edit }
 import server/access_test { Customer }
-import server/scenarios { anonymous }
+import server/scenarios { Reply, anonymous }
 import server/two_worlds
 import ./account { joined, signed_in }
-import ./exercises { set_meadow }
+import ./exercises { Terms, meadow_terms, set_meadow }
 import ./main { play }
-import ./my_sheets { hand_in_as }
+import ./my_sheets { hand_in_as, handing_in }
 import ./people { invited }
+import ./reviews { Camp }
 import ./sheet { slipped }
+import ./tolerance { Amount }
 
-// This fails if a user can see or change what's another's, or use what's only for staff. It finds
-// each export by itself, so keep it when you replace the example. If the app is meant to share
-// something, list that here.
+// This fails if a student can see or change what's another's, or use what's only for instructors.
+// It finds each export by itself.
 test "each route keeps users apart" with scenarios {
   set_time_limit(5m)
   access_test.run(play, set_up_users, [
@@ -19,19 +21,55 @@ test "each route keeps users apart" with scenarios {
   ])
 }
 
-// The test above lets a `:shared` route send anything. This one plays a scene twice, changing only
-// a secret, and fails if any route then sends an outsider something different. Copy it for each
-// thing that your app hides, such as a private title or a bid.
+// Each of the next three plays a scene twice, changing only a secret, and fails if any route then
+// sends an outsider something different.
+test "a student can't tell whether their sheet has a suspect" with scenarios {
+  set_time_limit(5m)
+
+  // At 3% the second leg is a suspect. At 1% nothing explains the gap, and at 99% it passes.
+  other: Amount = each(1.0, 99.0)
+  two_worlds.run(play, worlds => {
+    camp = Camp("90/40 180/32 233.1/50")
+    _ = worlds.secretly_either(
+      owner: camp.ida,
+      outsiders: [copy camp.ann, anonymous()],
+      () => set_tolerance(camp, 3.0),
+      () => set_tolerance(camp, other),
+    )
+    hand_in_as(camp.ann, camp.meadow, "90/40 180/32 233.1/50", note: "Is this close enough?")
+  })
+}
+
+fn set_tolerance(camp: Camp, tolerance: Amount) -> Reply {
+  change = Edit.of(meadow_terms, Terms { ..meadow_terms, tolerance })
+  camp.ida.post_call(Server.exercises.update(camp.meadow, change))
+}
+
+test "a student can't tell whether another has handed in a sheet" with scenarios {
+  set_time_limit(5m)
+  two_worlds.run(play, worlds => {
+    (id, ann, bo) = (set_meadow(signed_in("admin")), joined("ann"), joined("bo"))
+    _ = worlds.secretly(
+      owner: ann,
+      outsiders: [copy bo, anonymous()],
+      () => ann.post_call(handing_in(id, 0, slipped)),
+    )
+    hand_in_as(bo, id, slipped)
+  })
+}
+
 test "only instructors can tell what a student's email address is" with scenarios {
   set_time_limit(5m)
   two_worlds.run(play, worlds => {
     (admin, (bo, _)) = (signed_in("admin"), invited("bo"))
+    id = set_meadow(admin)
     _ = worlds.secretly_either(
       owner: admin,
-      outsiders: [bo, anonymous()],
+      outsiders: [copy bo, anonymous()],
       () => admin.post_call(Server.people.invite("Ann", "ann@example.com", :student)),
       () => admin.post_call(Server.people.invite("Ann", "amy@example.com", :student)),
     )
+    hand_in_as(bo, id, slipped)
   })
 }
 
