@@ -56,9 +56,9 @@ pub type Scope = everything | legs(List<Int>) | nothing
 // change any leg by handing in twice.
 pub fn Sheet.scope(self) -> Scope {
   decision = @decisions.last() else return :everything
-  version = @versions.last() else return :everything
   :returned(legs) = decision.verdict else return :nothing
-  if version.traverse.legs.size.all_below(at => legs.has(at)) { :everything } else { :legs(legs) }
+  judged = @versions[decision.version - 1]
+  if judged.traverse.legs.size.all_below(at => legs.has(at)) { :everything } else { :legs(legs) }
 }
 
 // Whether these figures may be the next version.
@@ -68,7 +68,7 @@ pub fn Sheet.admits(self, next: Traverse) -> Bool {
     match decided.verdict {
       :accepted => not result
       :returned(returned) => result
-        == ((every at in 0..newest.traverse.legs.size { returned.has(at) })
+        == ((every at in 0..@versions[decided.version - 1].traverse.legs.size { returned.has(at) })
           or differs_only_in(returned, newest.traverse, next))
     }
   }

@@ -44,8 +44,10 @@ test "only returned legs can change, however many versions follow the return" {
     and e.message == "You can only change the legs that were returned."
 }
 
-test "returning every leg opens the whole sheet" {
-  expect decided(:returned([0, 1, 2])).admits(walked("0/5 90/5 180/5 270/5", stride: 1.50))
+test "returning every leg opens the whole sheet, even after a leg has been added" {
+  var sheet = decided(:returned([0, 1, 2]))
+  if each(false, true) { sheet.hand_in(version("{mended} 0/1")) }
+  expect sheet.admits(walked("0/5 90/5 180/5 270/5", stride: 1.50))
 }
 
 test "a leg may be walked again with the same result, but a correction has to differ" {
