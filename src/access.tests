@@ -48,7 +48,7 @@ fn set_tolerance(camp: Camp, tolerance: Amount) -> Reply {
 test "a student can't tell whether another has handed in a sheet" with scenarios {
   set_time_limit(5m)
   two_worlds.run(play, worlds => {
-    (id, ann, bo) = (set_meadow(signed_in("admin")), joined("ann"), joined("bo"))
+    (id, ann, (bo, _)) = (set_meadow(signed_in("admin")), joined("ann"), invited("bo"))
     _ = worlds.secretly(
       owner: ann,
       outsiders: [copy bo, anonymous()],

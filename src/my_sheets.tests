@@ -88,3 +88,22 @@ test "a first version after the due time is taken, and marked late" with scenari
     expect history_of(bo, id).is_late and not history_of(ann, id).is_late
   })
 }
+
+test "figures that the form would refuse are refused without it" with scenarios {
+  play(() => {
+    (id, ann) = (set_meadow(signed_in("admin")), joined("ann"))
+    fair = handing_in(id, 0, mended)
+    for (good, bad) in [
+      ("090°", "400°"),
+      (`"paces":40`, `"paces":0`),
+      ("1.00", "0.00"),
+      (`{"bearing":"090°","paces":40},`, ""),
+    ] {
+      expect fair.body.contains(good)
+      expect ann.send(ExportCall { ..fair, body: fair.body.replace(good, bad) }) fails e
+        and e.kind is :invalid
+    }
+
+    expect history_of(ann, id).versions.is_empty()
+  })
+}

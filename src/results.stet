@@ -61,11 +61,12 @@ fn owes_sheets(member: Member) -> Bool {
 
 fn newest_of(sheet: Sheet, tolerance: Tolerance) -> Newest? {
   version = try sheet.versions.last()
+  finding = suspects.examine(version.traverse, tolerance)
   Newest {
     number: sheet.versions.size,
     handed_in: version.handed_in,
     traverse: version.traverse,
-    closes: tolerance.allows(version.traverse),
-    suspects: suspects.find(version.traverse, tolerance),
+    closes: finding.closes,
+    suspects: finding.suspects,
   }
 }

@@ -16,7 +16,12 @@ pub fn with_rank(rank: Int) -> Role {
 }
 
 // An admin is an instructor too.
-pub fn is_instructor(rank: Int) -> Bool { rank >= Role.instructor.rank() }
+pub fn is_instructor(rank: Int) -> Bool {
+  // The rules and the code both call this, so only this claim would notice a mistake in it.
+  claim result == (rank > Role.student.rank())
+
+  rank >= Role.instructor.rank()
+}
 
 pub fn check_at_least(rank: Int, least: Role) {
   if rank < least.rank() { fail calls.forbidden("You aren't allowed to do that.") }

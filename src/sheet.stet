@@ -40,6 +40,11 @@ pub fn Sheet.is_late(self, due: Moment?) -> Bool {
 
 // Whether all that the earlier sheet had is still here, unchanged and in the same order.
 pub fn Sheet.continues(self, earlier: Sheet) -> Bool {
+  claim if result {
+    (every at in 0..earlier.versions.size { @versions.get(at) == earlier.versions[at] })
+      and every at in 0..earlier.decisions.size { @decisions.get(at) == earlier.decisions[at] }
+  }
+
   (versions, decisions) = (earlier.versions.size, earlier.decisions.size)
   versions <= @versions.size
     and decisions <= @decisions.size
@@ -98,6 +103,14 @@ fn differs_only_in(legs: [Int], last: Traverse, next: Traverse) -> Bool {
 const max_unrequested_versions = 20
 
 pub fn Sheet.hand_in(edit self, take version: Version) {
+  claim if succeeds { @versions.last() == old version }
+
+  // Nobody is left unable to hand in a first version, or a fair answer to a return.
+  claim if (old self).status() is :not_handed_in | :returned
+      and (old self).admits(old version.traverse) {
+    succeeds
+  }
+
   if @scope() is :nothing {
     fail calls.invalid("This sheet has been accepted, so it can't be changed.")
   }

@@ -1,10 +1,13 @@
 // What a student sees of their own sheet.
+import calls { Seen }
 import test_tabs { BrowserTab, css }
 import server/scenarios
+import ../share/traverse { walked }
 import ./account { joined, signed_in }
-import ./exercises { set_meadow }
+import ./exercises { Terms, meadow_terms, set_meadow }
 import ./main { play }
 import ./my_sheets { hand_in_as }
+import ./sheet { mended }
 
 with scenarios, test_tabs
 
@@ -36,6 +39,21 @@ test "a sheet shows its legs, its path and its gap" {
     expect tab.texts(css(".scale")) == ["10 m"]
     expect tab.attribute(css(".scale path"), "d") == "M0 -5V0H40V-5"
     expect tab.is_visible("Awaiting review") and tab.is_visible("Boggy by the creek")
+  })
+}
+
+test "a late sheet says so, and a leg's distance goes by the stride" {
+  play(() => {
+    terms = Terms { ..meadow_terms, due: Clock.now() - 1h }
+    (id, ann) = (signed_in("admin").send(Server.exercises.add(terms)), joined("ann"))
+    ann.send(Server.my_sheets.hand_in(id, Seen.of(0), walked(mended, stride: 0.75), ""))
+    tab = ann.open_tab("/sheets/{id}")
+    expect tab.texts(css(".badges .badge")) == ["Awaiting review", "Late"]
+    expect table_row(tab, 2) == ["Leg 2", "000°", "30", "22.50 m"]
+
+    // The loop is 30 m wide and drawn as 408, so 5 m is drawn as 68.
+    expect tab.texts(css(".scale")) == ["5 m"]
+    expect tab.attribute(css(".scale path"), "d") == "M0 -5V0H68V-5"
   })
 }
 

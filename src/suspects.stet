@@ -12,6 +12,8 @@ pub data Finding {
 }
 
 pub fn examine(traverse: Traverse, tolerance: Tolerance) -> Finding {
+  claim result.suspects == find(traverse, tolerance) and result.closes == tolerance.allows(traverse)
+
   Finding {
     closes: tolerance.allows(traverse),
     allowance: tolerance.allowance(traverse.length()),
