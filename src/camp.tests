@@ -3,7 +3,9 @@ import server/scenarios { anonymous }
 import ./account { join_by_form }
 import ./exercises { Terms, meadow_terms }
 import ./main { play }
+import ./my_sheets { hand_in_as }
 import ./results { busy_camp }
+import ./sheet { mended }
 
 test "a new camp has no exercises, and a visitor can't see even that" with scenarios, test_tabs {
   play(() => {
@@ -33,5 +35,11 @@ test "a student sees how their own sheets stand, and an instructor sees the clas
 
     expect camp.ida.open_tab("/").texts(css(".badge"))
       == ["0 to review", "0 returned", "0 accepted", "2 to review", "1 returned", "0 accepted"]
+
+    hand_in_as(camp.ann, camp.meadow, mended)
+    camp.ida.send(camp.deciding(:accepted))
+    expect camp.ann.open_tab("/").is_visible("No due time · Gap 0.03 m")
+    expect camp.ida.open_tab("/").texts(css(".badge"))[3..]
+      == ["2 to review", "0 returned", "1 accepted"]
   })
 }

@@ -1,12 +1,13 @@
 import test_tabs { css }
 import server/scenarios
 import ./account { joined, signed_in }
-import ./exercises { set_meadow }
+import ./exercises { Terms, meadow_terms, set_meadow }
 import ./main { play }
 import ./my_sheets { hand_in_as }
 import ./people { invited }
 import ./reviews { Camp }
 import ./sheet { mended, slipped }
+import ./sheet_screen { drawn }
 
 with scenarios, test_tabs
 
@@ -34,6 +35,9 @@ test "each student's newest version is listed, starting with the one that has wa
       "Not handed in||||",
     ]
 
+    // Cy's loop is 60 m tall and drawn as 328, and it ends 20 m north of its start.
+    expect drawn(tab, "tbody tr:first-child .gap") == "123.3 274.7 123.3 384"
+
     // The table follows what's handed in while it's open.
     hand_in_as(camp.ann, camp.meadow, mended)
     expect scenarios.becomes_true(15s, () => tab.texts(css(".stats dd")) == ["3", "0", "0", "1"])
@@ -58,6 +62,18 @@ test "the table can be downloaded for a gradebook" {
       "ann,ann@example.com,Returned,No,1,60.02,50.1,Suspect leg 2",
       "di,di@example.com,Not handed in,No,,,,",
     ]
+  })
+}
+
+test "a late sheet is marked in the table, the spreadsheet and its student's list" {
+  play(() => {
+    (admin, ann) = (signed_in("admin"), joined("ann"))
+    id = admin.send(Server.exercises.add(Terms { ..meadow_terms, due: Clock.now() - 1h }))
+    hand_in_as(ann, id, mended)
+    tab = admin.open_tab("/exercises/{id}")
+    tab.click("Download")
+    expect tab.is_visible("Late") and tab.downloads()[0].text().contains("Yes")
+    expect ann.open_tab("/").is_visible("Late")
   })
 }
 

@@ -36,6 +36,8 @@ test "a sheet shows its legs, its path and its gap" {
     expect table_row(tab, 2) == ["Leg 2", "N90°E", "82", "82.00 m"]
     expect drawn(tab, ".plot .gap") == "120 352 96 384"
     expect tab.texts(css(".plot .leg")) == ["1", "2", "3", "4"]
+    expect drawn(tab, ".gap + .leg line") == "96 384 96 56"
+    expect drawn(tab, ".gap + .leg + .leg line") == "96 56 424 56"
     expect tab.texts(css(".scale")) == ["10 m"]
     expect tab.attribute(css(".scale path"), "d") == "M0 -5V0H40V-5"
     expect tab.is_visible("Awaiting review") and tab.is_visible("Boggy by the creek")
