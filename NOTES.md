@@ -28,7 +28,7 @@ Sheets:
 9. An exercise that has a sheet is never deleted.
 10. A decision is about the newest version. A return names at least one leg, and only legs that the version has.
 11. After some legs are returned, the student can change those legs and no other figure.
-12. An accepted sheet takes no more versions.
+12. A sheet takes no more versions while it's accepted.
 
 ## Other rules
 - Whoever creates an account is a student. An admin is an instructor who also gives out roles.
@@ -38,8 +38,10 @@ Sheets:
 - If several legs are suspects, all are named, starting with the one that leaves the smallest gap.
 - Suspects follow the tolerance as it is now, on old versions too. Changing it changes no decision.
 - A student may correct a sheet that's waiting, by handing in another version. Once it has 20 versions, they can only answer a return.
+- A return stays in force until the next decision, so a correction can only change the same legs.
 - A leg that's walked again may come back with the same figures.
 - An instructor may accept a sheet that's over the tolerance, return legs that aren't suspects, and change a decision. The newest decision is the one that counts.
 - A version or a decision that's sent from an out-of-date screen is refused, and the person is shown what has changed.
 - A sheet is late if its first version came after the exercise's due time, as that is now. It's still taken.
+- An exercise's results list every student who isn't disabled, and anyone else who handed in a sheet.
 - A student who is made an instructor keeps their sheets, which only other instructors can review. They hand in no more.
