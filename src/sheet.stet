@@ -23,6 +23,19 @@ pub data Sheet { versions: List<Version> = [], decisions: List<Decision> = [] }
 pub type Status = waiting | returned | accepted | not_handed_in
 
 pub fn Sheet.status(self) -> Status {
+  claim (result is :not_handed_in) == @versions.is_empty()
+  claim if not @versions.is_empty() {
+    (result is :accepted) == (@decisions.last()?.verdict is some(:accepted))
+  }
+
+  // A return only shows until it's answered. In every case that's left, the sheet is waiting.
+  claim if not @versions.is_empty() {
+    (result is :returned)
+      == (@decisions.last() is some(decided)
+        and decided.verdict is :returned(_)
+        and decided.version == @versions.size)
+  }
+
   if @versions.is_empty() { return :not_handed_in }
   newest = @decisions.last() else return :waiting
   match newest.verdict {
@@ -36,6 +49,13 @@ pub fn Sheet.revision(self) -> Int { @versions.size + @decisions.size }
 
 pub fn Sheet.is_late(self, due: Moment?) -> Bool {
   due is some(deadline) and @versions.first() is some(first) and first.handed_in > deadline
+}
+
+// Nobody is made late by answering a return, and nobody stops being late by handing in again.
+pub proof fn lateness_is_settled_by_the_first_version(earlier: Sheet, later: Sheet, due: Moment?) {
+  claim if later.continues(earlier) and not earlier.versions.is_empty() {
+    later.is_late(due) == earlier.is_late(due)
+  }
 }
 
 // Whether all that the earlier sheet had is still here, unchanged and in the same order.
@@ -103,13 +123,29 @@ fn differs_only_in(legs: [Int], last: Traverse, next: Traverse) -> Bool {
 const max_unrequested_versions = 20
 
 pub fn Sheet.hand_in(edit self, take version: Version) {
-  claim if succeeds { @versions.last() == old version }
+  claim if succeeds {
+    @versions == (old @versions) + [old version] and @decisions == old @decisions
+  }
+
+  claim if fails { self == old self }
 
   // Nobody is left unable to hand in a first version, or a fair answer to a return.
   claim if (old self).status() is :not_handed_in | :returned
       and (old self).admits(old version.traverse) {
     succeeds
   }
+
+  // A sheet that's waiting takes a fair correction that changes something, until it has 20
+  // versions.
+  claim if (old self).status() is :waiting and (old @versions).last() is some(newest) {
+    succeeds
+      == ((old self).admits(old version.traverse)
+        and (newest.traverse != old version.traverse or newest.note != old version.note)
+        and (old @versions).size < 20)
+  }
+
+  // A sheet that's shown as accepted can't be changed.
+  claim if (old self).status() is :accepted { fails }
 
   if @scope() is :nothing {
     fail calls.invalid("This sheet has been accepted, so it can't be changed.")
@@ -146,6 +182,19 @@ pub fn Sheet.fits(self, decision: Decision) -> Bool {
     }
   }
 
+  // An instructor can always accept the newest version, or return any of its legs, listed in order.
+  claim if @versions.last() is some(judged) and decision.version == @versions.size {
+    match decision.verdict {
+      :accepted => result
+      :returned(returned) => result
+        == (returned.size > 0
+          and (every at in returned { 0 <= at < judged.traverse.legs.size })
+          and every at in 1..returned.size { returned[at - 1] < returned[at] })
+    }
+  }
+
+  claim if @versions.is_empty() { not result }
+
   newest = @versions.last() else return false
   if decision.version != @versions.size { return false }
   :returned(legs) = decision.verdict else return true
@@ -157,6 +206,18 @@ fn is_rising(numbers: [Int]) -> Bool {
 }
 
 pub fn Sheet.decide(edit self, take decision: Decision) {
+  claim succeeds == (old self).fits(old decision)
+  claim if succeeds {
+    @decisions == (old @decisions) + [old decision] and @versions == old @versions
+  }
+
+  claim if fails { self == old self }
+
+  // The newest decision is the one that counts, whatever came before it.
+  claim if succeeds {
+    @status() == if (old decision).verdict is :accepted { :accepted } else { :returned }
+  }
+
   if not @fits(decision) {
     fail calls.invalid("Choose which of this sheet's legs to return.")
   }

@@ -78,3 +78,9 @@ test "the newest decision counts" {
   sheet.decide(decision(1, :returned([0, 2])))
   expect sheet.status() is :returned and sheet.scope() == :legs([0, 2])
 }
+
+test "a first version that comes just on the due time isn't late" {
+  (sheet, came) = (decided(:accepted), Moment.epoch())
+  expect not sheet.is_late(came) and sheet.is_late(came - 1ms)
+  expect not sheet.is_late(none) and not Sheet {}.is_late(came - 1ms)
+}
