@@ -58,6 +58,7 @@ pub fn Traverse.with_reversed(self, at: Int) -> Traverse {
   claim result.stride == @stride and result.legs.size == @legs.size
   claim result.legs[at] == Leg { bearing: @legs[at].bearing.reversed(), paces: @legs[at].paces }
   claim every other in 0..@legs.size { other == at or result.legs[other] == @legs[other] }
+  claim result.length() == @length()
 
   var legs: List<Leg> = copy @legs
   legs[at].bearing = legs[at].bearing.reversed()

@@ -38,3 +38,13 @@ test "a slip is found in any walk that goes out and comes back" (out: Traverse, 
   at = Int(choice) % closed.legs.size
   expect find(closed.with_reversed(at), meters(0.1)).has(at)
 }
+
+test "a finding has the largest gap that would pass, and the gap with each leg reversed" {
+  // This is 199 m long, and 1.5% of that is 2.985 m.
+  expect examine(walked("0/51 90/50 180/48 90/50"), percent(1.5)) == Finding {
+    closes: false,
+    allowance: 2.98,
+    gaps_if_reversed: [140.72, 3.00, 140.72, 3.00],
+    suspects: [],
+  }
+}

@@ -13,8 +13,18 @@ pub fn Tolerance.label(self) -> Text {
   if @unit is :percent { "{@amount}%" } else { "{@amount} m" }
 }
 
+// The gap and the length are in centimeters, and the amount is in tenths.
+pub spec fn is_within(tolerance: Tolerance, gap: Int, length: Meters) -> Bool {
+  match tolerance.unit {
+    :meters => gap <= tolerance.amount.units * 10
+    :percent => gap * 1_000 <= length.units * tolerance.amount.units
+  }
+}
+
 // The largest gap that a loop of this length may have.
 pub fn Tolerance.allowance(self, length: Meters) -> Meters {
+  claim is_within(self, result.units, length) and not is_within(self, result.units + 1, length)
+
   match @unit {
     :percent => Meters.units((length.units * @amount.units).floor_div(1_000))
     :meters => Meters.units(@amount.units * 10)
@@ -22,11 +32,7 @@ pub fn Tolerance.allowance(self, length: Meters) -> Meters {
 }
 
 pub fn Tolerance.allows(self, traverse: Traverse) -> Bool {
-  // The gap and the length are in centimeters, and the amount is in tenths.
-  claim if @unit is :meters { result == (traverse.gap().units <= @amount.units * 10) }
-  claim if @unit is :percent {
-    result == (traverse.gap().units * 1_000 <= traverse.length().units * @amount.units)
-  }
+  claim result == is_within(self, traverse.gap().units, traverse.length())
 
   traverse.gap() <= @allowance(traverse.length())
 }
