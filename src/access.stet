@@ -6,7 +6,7 @@ import server/private_rows { Private }
 import ./exercise { Brief, Exercise }
 import ./roles
 import ./sheet { Sheet }
-import ./state { State }
+import ./state { State, instructors }
 import ./tolerance { Tolerance }
 
 // ## Exercises
@@ -24,8 +24,6 @@ pub fn find_exercise(db: State, id: Str) -> Exercise {
 
 // ## Tolerances
 // Suspects are never saved, and can't be found without the tolerance. So hiding that hides them.
-
-const instructors = "instructors"
 
 pub fn for_instructors(chosen: Tolerance) -> Private<Tolerance> { Private(instructors, chosen) }
 

@@ -26,6 +26,9 @@ pub type State {
 
 pub State is store.Tables
 
+// The owner of every tolerance. No user has this id.
+pub const instructors = "instructors"
+
 pub const database = saved_state.Database<State>.new()
 
 // Users sign in with an email address that they've shown is theirs. Their session is in a cookie.
@@ -59,14 +62,6 @@ pub State is saved_state.Stored {
         and tolerances.all_changes(before.tolerances, (_, _, _) => is_instructor),
     )
     proved require kept_exercises
-
-    kept_sheets_in_reach = tx.keeps_rule(
-      "an exercise that has a sheet is never deleted",
-      exercises.all_changes(before.exercises, (id, _, _) => {
-        exercises.has(id) or sheets.count_under(id) == 0
-      }),
-    )
-    proved require kept_sheets_in_reach
 
     only_grows = sheets.all_changes(before.sheets, (_, old_row, new_row) => {
       opened(new_row).continues(opened(old_row))
@@ -105,7 +100,68 @@ pub State is saved_state.Stored {
     )
     proved require kept_decisions
   }
+
+  // How the tables agree with one another. These are kept as the rules above are, and a start also
+  // tests them on any rows that another build saved.
+  fn invariants(before: State, after: State, edit checks: saved_state.Checks) {
+    State { names: _, exercises, tolerances, sheets } = after
+
+    kept_sheet_owners = checks.keeps_rule(
+      "a sheet is owned by its student",
+      sheets.all_changes(before.sheets, ((_, student_id), _, new_row) => {
+        row = new_row else return true
+        row.owner == student_id
+      }),
+    )
+    proved require kept_sheet_owners
+
+    kept_sheet_exercises = checks.keeps_rule(
+      "a new sheet's exercise exists",
+      sheets.all_changes(before.sheets, ((exercise_id, _), old_row, _) => {
+        old_row is not none or exercises.has(exercise_id)
+      }),
+    )
+    proved require kept_sheet_exercises
+
+    kept_sheets_in_reach = checks.keeps_rule(
+      "an exercise that has a sheet is never deleted",
+      exercises.all_changes(before.exercises, (id, _, _) => {
+        exercises.has(id) or sheets.count_under(id) == 0
+      }),
+    )
+    proved require kept_sheets_in_reach
+
+    kept_pairs = checks.keeps_rule(
+      "each exercise has a tolerance, and each tolerance has an exercise",
+      exercises.all_changes(before.exercises, (id, _, _) => exercises.has(id) == tolerances.has(id))
+        and tolerances.all_changes(
+          before.tolerances,
+          (id, _, _) => exercises.has(id) == tolerances.has(id),
+        ),
+    )
+    proved require kept_pairs
+
+    kept_tolerance_owners = checks.keeps_rule(
+      "the instructors own every tolerance",
+      tolerances.all_new_values(before.tolerances, row => row.owner, owner => owner == instructors),
+    )
+    proved require kept_tolerance_owners
+
+    // Each of those only looks at the rows that changed. This shows that they leave no gap.
+    proved require if before.is_valid() and checks.have_passed() { after.is_valid() }
+  }
 }
+
+pub spec fn State.is_valid(self) -> Bool {
+  (every id: Text {
+    @tolerances.row(id)?.owner == if @exercises.row(id) is none { none } else { instructors }
+  })
+    and every key: (Text, Text) {
+      if @sheets.row(key) is some(row) { @exercises.row(key.0) is not none and row.owner == key.1 }
+    }
+}
+
+pub proof fn new_state_is_valid() { claim State {}.is_valid() }
 
 fn opened(row: Private<Sheet>?) -> Sheet {
   stored = row else return Sheet {}
