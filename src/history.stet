@@ -16,7 +16,44 @@ pub data ShownVersion {
 
 pub data ShownDecision { verdict: Verdict, comment: Text, instructor: Text, made: Moment }
 
+// It has every version, in order, and no other.
+pub spec fn History.shows(self, db: State, sheet: Sheet, due: Moment?) -> Bool {
+  @status == sheet.status()
+    and @is_late == sheet.is_late(due)
+    and @revision == sheet.versions.size + sheet.decisions.size
+    and @versions.size == sheet.versions.size
+    and every at in 0..@versions.size { @versions[at].shows(db, sheet, at) }
+}
+
+// It's the version at this position as it was kept, with just its own decisions, in order.
+pub spec fn ShownVersion.shows(self, db: State, sheet: Sheet, at: Int) -> Bool {
+  kept = sheet.versions.get(at) else return false
+  own = sheet.decisions.filter(decision => decision.version == at + 1)
+  @number == at + 1
+    and @traverse == kept.traverse
+    and @note == kept.note
+    and @handed_in == kept.handed_in
+    and @decisions.size == own.size
+    and every i in 0..own.size { @decisions[i].shows(db, own[i]) }
+}
+
+pub spec fn ShownDecision.shows(self, db: State, kept: Decision) -> Bool {
+  @verdict == kept.verdict
+    and @comment == kept.comment
+    and @made == kept.made
+    and @instructor == (db.names.row(kept.instructor_id) else "")
+}
+
 pub fn of(db: State, sheet: Sheet, due: Moment?) -> History {
+  claim result.shows(db, sheet, due)
+
+  // No decision drops out of sight.
+  claim if sheet.is_orderly() {
+    every decision in sheet.decisions {
+      any entry in result.versions[decision.version - 1].decisions { entry.shows(db, decision) }
+    }
+  }
+
   var versions = List<ShownVersion>()
   for at, version in sheet.versions {
     decisions = sheet.decisions.filter(decision => decision.version == at + 1)

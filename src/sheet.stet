@@ -72,6 +72,13 @@ pub fn Sheet.continues(self, earlier: Sheet) -> Bool {
     and @decisions[..decisions] == earlier.decisions
 }
 
+// Each decision is about a version that's here, and a sheet is never shown as accepted unless it's
+// the newest version that was accepted.
+pub spec fn Sheet.is_orderly(self) -> Bool {
+  (every decision in @decisions { 1 <= decision.version <= @versions.size })
+    and if @status() is :accepted { @decisions.last()?.version == @versions.size }
+}
+
 // ## Handing in
 
 // What the next version may change.
@@ -146,6 +153,9 @@ pub fn Sheet.hand_in(edit self, take version: Version) {
 
   // A sheet that's shown as accepted can't be changed.
   claim if (old self).status() is :accepted { fails }
+
+  // What's handed in always comes up for review.
+  claim if succeeds and (old self).is_orderly() { @status() is :waiting }
 
   if @scope() is :nothing {
     fail calls.invalid("This sheet has been accepted, so it can't be changed.")

@@ -99,6 +99,11 @@ pub State is saved_state.Stored {
       decisions_are_fair,
     )
     proved require kept_decisions
+
+    // This follows from the last three rules, so it needs no guard of its own.
+    if not tx.skips_proof {
+      proved require if before.has_orderly_sheets() { after.has_orderly_sheets() }
+    }
   }
 
   // How the tables agree with one another. These are kept as the rules above are, and a start also
@@ -161,7 +166,11 @@ pub spec fn State.is_valid(self) -> Bool {
     }
 }
 
-pub proof fn new_state_is_valid() { claim State {}.is_valid() }
+spec fn State.has_orderly_sheets(self) -> Bool {
+  every key: (Text, Text) { opened(@sheets.row(key)).is_orderly() }
+}
+
+pub proof fn new_state_is_valid() { claim State {}.is_valid() and State {}.has_orderly_sheets() }
 
 fn opened(row: Private<Sheet>?) -> Sheet {
   stored = row else return Sheet {}
