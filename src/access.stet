@@ -29,6 +29,7 @@ pub fn for_instructors(chosen: Tolerance) -> Private<Tolerance> { Private(instru
 
 pub fn tolerance_of(db: State, staff: Staff, exercise_id: Str) -> Tolerance {
   claim if succeeds { roles.is_instructor(staff.role) }
+  claim if succeeds { db.saved_tolerance(exercise_id) == result }
 
   roles.check_at_least(staff.role, :instructor)
   stored = db.tolerances.get(exercise_id) else fail calls.not_found(no_exercise)
@@ -40,6 +41,7 @@ pub fn tolerance_of(db: State, staff: Staff, exercise_id: Str) -> Tolerance {
 // A student who has handed nothing in has an empty sheet.
 pub fn own_sheet(db: State, user: User, exercise_id: Str) -> Sheet {
   claim before private_rows.read_as(owner) { owner == user.id }
+  claim result == db.saved_sheet(exercise_id, user.id)
 
   stored = db.sheets.get((exercise_id, user.id)) else return Sheet {}
   stored.read(private_rows.read_as(user.id)) else panic("a sheet is kept under its owner's id")
@@ -55,6 +57,7 @@ pub fn sheet_to_hand_in(db: State, user: User, exercise_id: Str) -> Sheet {
 
 pub fn sheet_to_review(db: State, staff: Staff, exercise_id: Str, student_id: Str) -> Sheet {
   claim if succeeds { roles.is_instructor(staff.role) and student_id != staff.id }
+  claim if succeeds { result == db.saved_sheet(exercise_id, student_id) }
 
   roles.check_at_least(staff.role, :instructor)
   check_reviewer(staff.id, student_id)
@@ -65,8 +68,21 @@ pub fn sheet_to_review(db: State, staff: Staff, exercise_id: Str, student_id: St
 
 // All of an exercise's sheets but the instructor's own, by student id.
 pub fn sheets_to_review(db: State, staff: Staff, exercise_id: Str) -> Map<Text, Sheet> {
+  claim if roles.is_instructor(staff.role) { succeeds }
+  claim if succeeds {
+    every id: Text {
+      result.has(id) == (id != staff.id and db.sheets.row((exercise_id, id)) is not none)
+    }
+  }
+
+  claim if succeeds {
+    every id, sheet in result { sheet == db.saved_sheet(exercise_id, id) }
+  }
+
   var sheets = Map<Text, Sheet>()
   for (_, student_id) in db.sheets.all().under(exercise_id).keys() {
+    invariant every id, _ in sheets { db.sheets.row((exercise_id, id)) is not none }
+
     if student_id == staff.id { continue }
     sheets[student_id] = sheet_to_review(db, staff, exercise_id, student_id)
   }

@@ -31,17 +31,65 @@ pub data Newest {
   suspects: List<Int>,
 }
 
+spec fn StudentResult.reports(self, sheet: Sheet, due: Moment?, tolerance: Tolerance) -> Bool {
+  if @status != sheet.status() or @is_late != sheet.is_late(due) { return false }
+  kept = sheet.versions.last() else return @newest is none
+  @newest is some(shown)
+    and shown.number == sheet.versions.size
+    and shown.handed_in == kept.handed_in
+    and shown.traverse == kept.traverse
+    and shown.closes == tolerance.allows(kept.traverse)
+    and shown.suspects == suspects.find(kept.traverse, tolerance)
+}
+
 export query for_exercise(staff: Staff, id: Text) -> Results {
+  claim if succeeds {
+    any gather(_, _, asker, asked) returned gathered {
+      asker.id == staff.id and asked == id and gathered == result
+    }
+  }
+
   gather(database.state(), database.members().list().items, staff, id)
 }
 
 fn gather(db: State, everyone: [Member], staff: Staff, id: Str) -> Results {
+  claim if db.is_valid() {
+    succeeds == (roles.is_instructor(staff.role) and db.exercises.row(id) is not none)
+  }
+
+  // Each row is about that student's own sheet, by this exercise's tolerance.
+  claim if succeeds {
+    db.exercises.row(id) is some(set)
+      and db.saved_tolerance(id) is some(chosen)
+      and result.tolerance == chosen.label()
+      and every row in result.students {
+        row.id == staff.id or row.reports(db.saved_sheet(id, row.id), set.due, chosen)
+      }
+  }
+
+  // No sheet waits unseen, and no student is left out who still has to hand one in.
+  claim if succeeds {
+    every member in everyone {
+      if member.id != staff.id
+          and (db.sheets.row((id, member.id)) is not none
+            or (member.role == 0 and not member.disabled)) {
+        any row in result.students { row.id == member.id }
+      }
+    }
+  }
+
+  // A student who is made an instructor isn't shown their own suspects.
+  claim if succeeds {
+    every row in result.students { row.id != staff.id or row.newest is none }
+  }
+
   exercise = access.find_exercise(db, id)
   tolerance = access.tolerance_of(db, staff, id)
-  var sheets = access.sheets_to_review(db, staff, id), students = List<StudentResult>()
+  sheets = access.sheets_to_review(db, staff, id)
+  var students = List<StudentResult>()
   for member in everyone {
     if not sheets.has(member.id) and not owes_sheets(member) { continue }
-    sheet = sheets.swap_remove(member.id) else Sheet {}
+    sheet = sheets.get(member.id) else Sheet {}
     students.push(StudentResult {
       id: member.id,
       name: account.name_of(db, member.id),

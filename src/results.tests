@@ -103,3 +103,26 @@ test "a student can't see the results, or their own once they're an instructor" 
     expect camp.ann.send(asking).students.is_empty() and camp.ida.send(asking).students.size == 1
   })
 }
+
+test "the same figures are judged by each exercise's own tolerance" {
+  play(() => {
+    // With its second leg reversed, this still misses by about 2 m in 122.
+    legs = "90/40 180/32 233.1/50"
+    camp = Camp(legs)
+    ridge = camp.ida.send(Server.exercises.add(Terms {
+      title: "Ridge loop",
+      tolerance: 1.5,
+      unit: :meters,
+    }))
+
+    hand_in_as(camp.ann, ridge, legs)
+    judged = [copy camp.meadow, ridge].map(id => {
+      row = copy camp.ida.send(Server.results.for_exercise(id)).students[0]
+      finding = copy camp.ida.send(Server.reviews.one(id, camp.ann_id)).findings[0]
+      expect row.newest?.suspects == finding.suspects
+      (finding.allowance, finding.suspects)
+    })
+
+    expect judged == [(2.44, [1]), (1.50, [])]
+  })
+}

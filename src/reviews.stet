@@ -6,6 +6,7 @@ import ./access
 import ./account
 import ./exercise { Brief, Remarks }
 import ./history { History }
+import ./roles
 import ./sheet { Decision, Sheet, Verdict }
 import ./state { State }
 import ./suspects { Finding }
@@ -29,6 +30,33 @@ pub data Review {
 }
 
 export query one(staff: Staff, db: State, exercise_id: Text, student_id: Text) -> Review {
+  spec saved = db.saved_sheet(exercise_id, student_id)
+
+  // Any instructor but its student can open a sheet that's been handed in, and nobody else can.
+  claim if db.is_valid() {
+    succeeds
+      == (roles.is_instructor(staff.role)
+        and staff.id != student_id
+        and db.sheets.row((exercise_id, student_id)) is not none)
+  }
+
+  claim if succeeds {
+    result.exercise.id == exercise_id
+      and result.student_id == student_id
+      and db.exercises.row(exercise_id) is some(set)
+      and result.history.shows(db, saved, set.due)
+  }
+
+  // Each finding is about the version that it's shown beside, by this exercise's tolerance.
+  claim if succeeds {
+    db.saved_tolerance(exercise_id) is some(chosen)
+      and result.basis.tolerance == chosen.label()
+      and result.findings.size == saved.versions.size
+      and every at in 0..saved.versions.size {
+        result.findings[at] == suspects.examine(saved.versions[at].traverse, chosen)
+      }
+  }
+
   exercise = access.find_exercise(db, exercise_id)
   tolerance = access.tolerance_of(db, staff, exercise_id)
   sheet = access.sheet_to_review(db, staff, exercise_id, student_id)

@@ -157,6 +157,23 @@ pub State is saved_state.Stored {
   }
 }
 
+fn opened(row: Private<Sheet>?) -> Sheet {
+  stored = row else return Sheet {}
+  stored.read(private_rows.read_as(stored.owner)) else never
+}
+
+// ## For claims
+// A spec function is never built, so no code can reach a private row through these.
+
+pub spec fn State.saved_sheet(self, exercise_id: Str, student_id: Str) -> Sheet {
+  opened(@sheets.row((exercise_id, student_id)))
+}
+
+pub spec fn State.saved_tolerance(self, exercise_id: Str) -> Tolerance? {
+  row = try @tolerances.row(exercise_id)
+  row.read(private_rows.read_as(row.owner))
+}
+
 pub spec fn State.is_valid(self) -> Bool {
   (every id: Text {
     @tolerances.row(id)?.owner == if @exercises.row(id) is none { none } else { instructors }
@@ -171,8 +188,3 @@ spec fn State.has_orderly_sheets(self) -> Bool {
 }
 
 pub proof fn new_state_is_valid() { claim State {}.is_valid() and State {}.has_orderly_sheets() }
-
-fn opened(row: Private<Sheet>?) -> Sheet {
-  stored = row else return Sheet {}
-  stored.read(private_rows.read_as(stored.owner)) else never
-}
