@@ -15,15 +15,33 @@ pub data Terms {
   unit: Unit = :percent,
 }
 
-export query terms(staff: Staff, db: State, id: Text) -> Terms { saved_terms(db, staff, id) }
+spec fn Terms.are_saved(self, db: State, id: Str) -> Bool {
+  db.exercises.row(id) == Exercise { title: @title, instructions: @instructions, due: @due }
+    and db.saved_tolerance(id) == Tolerance { amount: @tolerance, unit: @unit }
+}
+
+export query terms(staff: Staff, db: State, id: Text) -> Terms {
+  claim if succeeds { result.are_saved(db, id) }
+
+  saved_terms(db, staff, id)
+}
 
 export mutation add(_: Staff, edit db: State, edit tx: Tx, new_terms: Terms) -> Text {
+  claim succeeds and new_terms.are_saved(db, result)
+
   id = tx.new_id()
   save(edit db, id, new_terms)
   id
 }
 
 export mutation update(staff: Staff, edit db: State, id: Text, change: Edit<Terms>) -> Terms {
+  claim if succeeds {
+    result == change.over(saved_terms(old db, staff, id)) and result.are_saved(db, id)
+  }
+
+  // It changes no decision, and no other exercise's tolerance.
+  claim identical(db.sheets, old db.sheets) and db.tolerances.differs_only_at(old db.tolerances, id)
+
   new_terms = change.over(saved_terms(db, staff, id))
   save(edit db, id, new_terms)
   new_terms

@@ -80,6 +80,31 @@ export mutation decide(
   verdict: Verdict,
   comment: Remarks,
 ) {
+  spec earlier = (old db).saved_sheet(exercise_id, student_id)
+  spec sent = Decision {
+    version: earlier.versions.size,
+    verdict,
+    comment,
+    instructor_id: old tx.user_id,
+    made: old tx.now,
+  }
+
+  // Just what was sent is saved, and on no other sheet.
+  claim db.sheets.differs_only_at(old db.sheets, (exercise_id, student_id))
+  claim if succeeds {
+    db.saved_sheet(exercise_id, student_id).decisions == earlier.decisions + [sent]
+  }
+
+  // A decision that fits is always taken from another instructor, if their screen is up to date.
+  claim succeeds
+    == (roles.is_instructor(staff.role)
+      and student_id != staff.id
+      and student_id != sent.instructor_id
+      and earlier.fits(sent)
+      and seen.value.revision == earlier.versions.size + earlier.decisions.size
+      and (old db).saved_tolerance(exercise_id) is some(chosen)
+      and seen.value.tolerance == chosen.label())
+
   // The rules go by the transaction's user, and a proof doesn't know that it's `staff`.
   instructor_id = tx.user_id
   access.check_reviewer(instructor_id, student_id)
