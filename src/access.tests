@@ -1,15 +1,16 @@
 import calls { Edit }
 import server/access_test { Customer }
-import server/scenarios { Reply, anonymous }
+import server/scenarios { Reply, TestClient, anonymous }
 import server/two_worlds
 import ./account { joined, signed_in }
 import ./exercises { Terms, meadow_terms, set_meadow }
 import ./main { play }
-import ./my_sheets { hand_in_as, handing_in }
+import ./my_sheets { hand_in_as, handing_in, history_of }
 import ./people { invited }
 import ./reviews { Camp }
-import ./sheet { slipped }
-import ./tolerance { Amount }
+import ./sheet { mended, slipped }
+import ./suspects { meters, percent }
+import ./tolerance { Tolerance }
 
 // This fails if a student can see or change what's another's, or use what's only for instructors.
 // It finds each export by itself.
@@ -21,40 +22,98 @@ test "each route keeps users apart" with scenarios {
   ])
 }
 
-// Each of the next three plays a scene twice, changing only a secret, and fails if any route then
+// This misses by 62 m in 122, and by about 2 m with its second leg reversed.
+const doubtful = "90/40 180/32 233.1/50"
+
+// Each of the next five plays a scene twice, changing only a secret, and fails if any route then
 // sends an outsider something different.
 test "a student can't tell whether their sheet has a suspect" with scenarios {
   set_time_limit(5m)
 
   // At 3% the second leg is a suspect. At 1% nothing explains the gap, and at 99% it passes.
-  other: Amount = each(1.0, 99.0)
+  check_hidden(percent(3.0), each(percent(1.0), percent(99.0)))
+}
+
+test "nor can they if the tolerance is in meters, or tell which unit it's in" with scenarios {
+  set_time_limit(5m)
+  check_hidden(meters(3.0), each(meters(1.0), meters(99.0), percent(3.0)))
+}
+
+// Ann has a waiting sheet, a returned one and an accepted one, both when their tolerances are set
+// and when the scene ends.
+fn check_hidden(one: Tolerance, other: Tolerance) {
   two_worlds.run(play, worlds => {
-    camp = Camp("90/40 180/32 233.1/50")
+    waiting = Camp(doubtful)
+    (returned, accepted) =
+      (waiting.with_new_exercise(doubtful), waiting.with_new_exercise(doubtful))
+    Camp { ida, ann, .. } = waiting
+    ida.send(returned.deciding(:returned([0, 1])))
+    ida.send(accepted.deciding(:accepted))
+    ids = [copy waiting.meadow, copy returned.meadow, copy accepted.meadow]
     _ = worlds.secretly_either(
-      owner: camp.ida,
-      outsiders: [copy camp.ann, anonymous()],
-      () => set_tolerance(camp, 3.0),
-      () => set_tolerance(camp, other),
+      owner: ida,
+      outsiders: [copy ann, anonymous()],
+      () => set_tolerances(ida, ids, one),
+      () => set_tolerances(ida, ids, other),
     )
-    hand_in_as(camp.ann, camp.meadow, "90/40 180/32 233.1/50", note: "Is this close enough?")
+
+    // She tries each leg reversed, in case being refused or not gives the suspect away.
+    for id in ids {
+      for legs in [
+        "270/40 180/32 233.1/50",
+        "90/40 0/32 233.1/50",
+        "90/40 180/32 53.1/50",
+        doubtful,
+      ] {
+        _ = ann.post_call(handing_in(id, history_of(ann, id).revision, legs))
+      }
+    }
+
+    ida.send(waiting.deciding(:returned([1])))
+    expect ids.map(id => history_of(ann, id)).map(it => (it.status, it.versions.size))
+      == [(:returned, 5), (:waiting, 4), (:accepted, 1)]
   })
 }
 
-fn set_tolerance(camp: Camp, tolerance: Amount) -> Reply {
-  change = Edit.of(meadow_terms, Terms { ..meadow_terms, tolerance })
-  camp.ida.post_call(Server.exercises.update(camp.meadow, change))
+fn set_tolerances(instructor: TestClient, ids: [Text], chosen: Tolerance) -> Reply {
+  change =
+    Edit.of(meadow_terms, Terms { ..meadow_terms, tolerance: chosen.amount, unit: chosen.unit })
+  replies = ids.map(id => instructor.post_call(Server.exercises.update(id, change)))
+  expect replies.all(reply => reply.status() == 200)
+  replies[0]
+}
+
+test "a student can't tell what was decided about another's sheet" with scenarios {
+  set_time_limit(5m)
+  two_worlds.run(play, worlds => {
+    (camp, (bo, _)) = (Camp(), invited("bo"))
+    hand_in_as(bo, camp.meadow, slipped)
+    (accepting, returning) =
+      (camp.deciding(:accepted), camp.deciding(:returned([1]), comment: "Backward?"))
+    _ = worlds.secretly_either(
+      owner: camp.ida,
+      outsiders: [copy bo, anonymous()],
+      () => camp.ida.post_call(accepting),
+      () => camp.ida.post_call(returning),
+    )
+    hand_in_as(bo, camp.meadow, mended)
+  })
 }
 
 test "a student can't tell whether another has handed in a sheet" with scenarios {
   set_time_limit(5m)
   two_worlds.run(play, worlds => {
-    (id, ann, (bo, _)) = (set_meadow(signed_in("admin")), joined("ann"), invited("bo"))
+    admin = signed_in("admin")
+    (id, ann, (bo, _)) = (set_meadow(admin), joined("ann"), invited("bo"))
     _ = worlds.secretly(
       owner: ann,
       outsiders: [copy bo, anonymous()],
       () => ann.post_call(handing_in(id, 0, slipped)),
     )
     hand_in_as(bo, id, slipped)
+
+    // A later exercise's id mustn't count the changes that came before it.
+    _ = set_meadow(admin)
   })
 }
 

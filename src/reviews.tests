@@ -20,6 +20,13 @@ pub fn Camp.new(legs: Str = slipped) -> Camp {
   Camp { ida, ann, ann_id, meadow }
 }
 
+// The same people, with another exercise like the first for which Ann has handed in these legs.
+pub fn Camp.with_new_exercise(self, legs: Str) -> Camp {
+  meadow = set_meadow(@ida)
+  hand_in_as(@ann, meadow, legs)
+  Camp { ..self, meadow }
+}
+
 pub fn Camp.review(self) -> Review { @ida.send(Server.reviews.one(@meadow, @ann_id)) }
 
 // A decision on Ann's sheet as it is now, which may be sent later.
