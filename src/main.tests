@@ -1,5 +1,6 @@
 // Scenes run the real main on a simulated network, disk and clock.
-import server/scenarios
+import calls { ExportCall }
+import server/scenarios { TestClient }
 import ./account { joined }  // so that stet eval has it
 
 // Starts the server and runs a scene. Put any settings that the server needs here, as in "LIMIT=5".
@@ -13,4 +14,10 @@ pub fn play(scene: fn()) {
   ]
 
   scenarios.run(main, settings: settings, scene)
+}
+
+// Makes a change, and returns whether its caller was told that it was saved.
+pub fn is_confirmed(caller: TestClient, call: ExportCall<()>) -> Bool {
+  caller.send(call) catch _ { return false }
+  true
 }

@@ -1,9 +1,9 @@
 import calls { ExportCall }
-import server/scenarios { TestClient, anonymous, kill, start, wait }
+import server/scenarios { TestClient, anonymous, kill, power_loss, start, wait }
 import ../share/traverse { walked }
 import ./account { joined, signed_in }
 import ./exercises { Terms, meadow_terms, set_meadow }
-import ./main { play }
+import ./main { is_confirmed, play }
 import ./sheet { mended, slipped }
 
 pub fn history_of(student: TestClient, exercise_id: Str) -> History {
@@ -41,7 +41,13 @@ test "a version is saved once, even if the server crashes or its disk fails" wit
   play(() => {
     (id, ann) = (set_meadow(signed_in("admin")), joined("ann"))
     same_call = ann.with_header("idempotency-key", "first-version")
-    _ = simulate(() => same_call.post_call(handing_in(id, 0, slipped)))
+    was_confirmed = simulate(() => is_confirmed(same_call, handing_in(id, 0, slipped)))
+    if was_confirmed {
+      power_loss()
+      start([])
+      expect history_of(ann, id).versions.map(it => it.traverse) == [walked(slipped)]
+    }
+
     same_call.send(handing_in(id, 0, slipped))
     expect history_of(ann, id).versions.size == 1
   })

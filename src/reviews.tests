@@ -1,12 +1,13 @@
 import calls { Edit, ExportCall }
 import tasks
-import server/scenarios { TestClient }
+import server/scenarios { TestClient, power_loss, start }
+import ../share/traverse { walked }
 import ./exercises { Terms, meadow_terms, set_meadow }
 import ./account { joined, signed_in }
-import ./main { play }
+import ./main { is_confirmed, play }
 import ./my_sheets { hand_in_as, handing_in, history_of }
 import ./people { invited }
-import ./sheet { mended, slipped }
+import ./sheet { Status, mended, slipped }
 
 with scenarios
 
@@ -123,5 +124,54 @@ test "of two instructors and a student who all act at once, just one succeeds" {
       expect replies.count(reply => reply.status() == 200) == 1
       expect history_of(camp.ann, camp.meadow).revision == 2
     })
+  })
+}
+
+test "a decision is saved whole and once, even if the server crashes or its disk fails" {
+  set_time_limit(2m)
+  (verdict, status) = each((Verdict.accepted, Status.accepted), (:returned([0, 2]), :returned))
+  play(() => {
+    camp = Camp()
+    same_call = camp.ida.with_header("idempotency-key", "first-decision")
+    deciding = camp.deciding(verdict, comment: "Seen at the creek")
+    expected: List<(Verdict, Text, Text)> = [(verdict, "Seen at the creek", "ida")]
+    was_confirmed = simulate(() => is_confirmed(same_call, deciding))
+
+    // It may have been lost, but not if Ida was told that it was saved.
+    saved = camp.decisions_after_power_cut()
+    expect saved == expected or (saved.is_empty() and not was_confirmed)
+
+    same_call.send(deciding)
+    expect camp.decisions_after_power_cut() == expected
+    expect history_of(camp.ann, camp.meadow).status == status
+    expect hand_in_as(camp.ann, camp.meadow, mended) fails e and e.kind is :invalid
+  })
+}
+
+// As Ann is shown them. Her only version has to be just as it was.
+fn Camp.decisions_after_power_cut(self) -> List<(Verdict, Text, Text)> {
+  power_loss()
+  start([])
+  versions = history_of(@ann, @meadow).versions
+  expect versions.map(version => version.traverse) == [walked(slipped)]
+  versions[0].decisions.map(made => (made.verdict, made.comment, made.instructor))
+}
+
+test "a crash while a decision is being changed never loses the earlier one" {
+  set_time_limit(2m)
+  play(() => {
+    camp = Camp()
+    camp.ida.send(camp.deciding(:accepted))
+    returning = camp.deciding(:returned([1]))
+    _ = simulate(() => camp.ida.post_call(returning))
+
+    // Ida presses again on her old screen, which is out of date if the first press was saved.
+    if camp.review().history.status is :returned {
+      expect camp.ida.send(returning) fails e and e.message.contains("has changed since you saw it")
+    } else {
+      camp.ida.send(returning)
+    }
+
+    expect camp.decisions_after_power_cut() == [(:accepted, "", "ida"), (:returned([1]), "", "ida")]
   })
 }
