@@ -3,13 +3,19 @@ import server/backend { Staff, User }
 import ../share/traverse { Traverse }
 import ./access
 import ./exercise { Brief }
-import ./sheet { Status }
+import ./sheet { Sheet, Status }
 import ./state { State }
 
 // An exercise, and how the user's own sheet for it stands.
 pub data Listing { exercise: Brief, status: Status, is_late: Bool, newest: Traverse? }
 
+spec fn Listing.sums_up(self, sheet: Sheet) -> Bool {
+  @status == sheet.status() and @is_late == sheet.is_late(@exercise.due) and @newest == sheet.versions.last()?.traverse
+}
+
 export query exercises(user: User, db: State) -> List<Listing> {
+  claim succeeds and every listing in result { listing.sums_up(db.saved_sheet(listing.exercise.id, user.id)) }
+
   access.exercises(db).map(exercise => {
     sheet = access.own_sheet(db, user, exercise.id)
     Listing {

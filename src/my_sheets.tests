@@ -1,10 +1,12 @@
 import calls { ExportCall }
+import tasks
 import server/scenarios { TestClient, anonymous, kill, power_loss, start, wait }
 import ../share/traverse { walked }
 import ./account { joined, signed_in }
 import ./exercises { Terms, meadow_terms, set_meadow }
 import ./main { is_confirmed, play }
 import ./sheet { mended, slipped }
+import ./camp
 
 pub fn history_of(student: TestClient, exercise_id: Str) -> History {
   student.send(Server.my_sheets.one(exercise_id)).history
@@ -34,6 +36,18 @@ test "each version is kept as it was handed in, even after a restart" with scena
     expect history_of(ann, id).versions.map(it => (it.number, it.traverse, it.note))
       == [(1, walked(slipped), "Windy"), (2, walked("N90E/40 0/30 S53.1W/50"), "")]
     expect history_of(joined("bo"), id).status is :not_handed_in
+  })
+}
+
+// The proofs stop short of the network and the disk, which this goes through.
+test "any figures and note come back unchanged after a restart" (traverse: Traverse, note: Remarks)
+    with scenarios {
+  play(() => {
+    (id, ann) = (set_meadow(signed_in("admin")), joined("ann"))
+    ann.send(Server.my_sheets.hand_in(id, Seen.of(0), traverse, note))
+    kill()
+    start([])
+    expect history_of(ann, id).versions.map(it => (it.traverse, it.note)) == [(traverse, note)]
   })
 }
 
@@ -79,6 +93,28 @@ test "an exercise can't be deleted once it has a sheet" with scenarios {
     hand_in_as(joined("ann"), id, mended)
     expect admin.send(Server.exercises.delete(id, Seen.of(meadow_terms))) fails e
       and e.message.contains("has to be kept")
+  })
+}
+
+test "if an exercise is deleted as its first sheet comes in, just one of the two succeeds"
+    with scenarios {
+  play(() => {
+    (admin, ann) = (signed_in("admin"), joined("ann"))
+    id = set_meadow(admin)
+    attempts = [
+      (copy ann, handing_in(id, 0, mended)),
+      (copy admin, Server.exercises.delete(id, Seen.of(meadow_terms))),
+    ]
+    confirmed = simulate(only: [], () => {
+      tasks.map_index(attempts.size, at => is_confirmed(attempts[at].0, attempts[at].1))
+    })
+
+    statuses = ann.send(Server.camp.exercises()).map(listing => listing.status)
+    if confirmed[0] {
+      expect not confirmed[1] and statuses == [:waiting]
+    } else {
+      expect confirmed[1] and statuses.is_empty()
+    }
   })
 }
 
