@@ -7,6 +7,7 @@ import ./account { joined, signed_in }
 import ./exercises { Terms, meadow_terms, set_meadow }
 import ./main { play }
 import ./my_sheets { hand_in_as }
+import ./reviews { Camp }
 import ./sheet { mended }
 
 with scenarios, test_tabs
@@ -72,5 +73,18 @@ test "the newest version shows what changed, and the first is still there" {
     tab.click("Version 1")
     expect figures(tab) == ["99.00 m", "199.00 m", "49.8%"]
     expect table_row(tab, 2) == ["Leg 2", "270°", "49", "49.00 m"]
+  })
+}
+
+test "a decision that was changed is still listed, but only the newest says which legs to walk" {
+  play(() => {
+    camp = Camp()
+    camp.ida.send(camp.deciding(:returned([0])))
+    signed_in("admin").send(camp.deciding(:returned([2])))
+    tab = camp.ann.open_tab("/sheets/{camp.meadow}")
+    expect tab.texts(css(".logbook p"))
+      == ["ann handed in version 1", "ida returned leg 1", "Admin returned leg 3"]
+    expect tab.is_visible("Admin asks you to walk leg 3 again.")
+    expect tab.texts(css(".plot .marked")) == ["3"]
   })
 }
