@@ -8,6 +8,7 @@ import ./main { is_confirmed, play }
 import ./my_sheets { hand_in_as, handing_in, history_of }
 import ./people { invited }
 import ./sheet { Status, mended, slipped }
+import ./tolerance { Tenths, Unit }
 
 with scenarios
 
@@ -89,6 +90,18 @@ test "a decision is refused if the sheet or the tolerance has changed since it w
 
     expect camp.ida.send(accepting) fails e and e.message.contains("has changed since you saw it")
   })
+}
+
+// A Basis only has the label, so a change between two that read alike would go unnoticed.
+test "no two tolerances have the same label" {
+  var labels = Set<Text>()
+  for tenths in 1..=999 {
+    for unit in Unit.all {
+      labels.add(Tolerance { amount: Tenths.units(tenths), unit }.label())
+    }
+  }
+
+  expect labels.size == 1_998
 }
 
 test "a return has to name legs that the sheet has" {
