@@ -9,29 +9,54 @@ Open http://127.0.0.1:8081, sign in with those, and set an exercise. Students cr
 NOTES.md has the rules and the open questions. `stet prove` and `stet test` check them, and the tests need Node 22.15 or later, and Chromium.
 
 ## What's proved
-For every change that the server can make:
-- No version or decision is ever changed or removed, and nor is an exercise deleted while it has a sheet.
+The proofs are about the server's own code, for calls that don't panic. They trust Stet's store and sign-in, and stop short of the network, the disk and the page.
+
+**What's saved.** These hold for every change that the server can make, and each change is checked against them too:
+- No version or decision is ever changed or removed.
 - Only its student adds a version to a sheet. After some of its legs are returned only those can change, and while it's accepted nothing can.
 - Only an instructor decides, in their own name, on the newest version of someone else's sheet. A return names at least one leg, and only legs that exist.
 - Only instructors change exercises and tolerances.
+- A sheet is owned by its student, and its exercise exists and is never deleted. Each exercise has one tolerance, which the instructors own.
 
-For the functions that judge a sheet, whenever they return:
-- A leg is named as a suspect exactly when the gap is over the tolerance, and turning that bearing alone by 180° brings it within. Measuring a gap and a loop's length is only tested, against plain trigonometry and worked examples.
-- A closure error, as it's rounded for the screen, is within a percentage tolerance exactly when the loop passes.
-- A sheet always takes a first version, and an answer to a return that changes only the returned legs.
+Only the last of those is checked on data that another build saved. The server won't start on data that breaks it.
+
+**What's hidden.**
 - Apart from the rules, only three functions can open a saved sheet or tolerance. One opens the caller's own sheet, and the other two refuse anyone but an instructor.
+- When a student lists the exercises, opens their sheet, hands in a version or asks for their name, the reply or refusal is the same whatever the tolerances and everyone else's sheets are. So it can't tell them which legs are suspects.
+- Setting, changing or deleting an exercise, or deciding on a sheet, never copies one of those secrets to where a student could read it. An instructor can still type it there.
+
+The last two cover just the calls that src/privacy.stet lists, which leaves out those for accounts. They say nothing of how long a reply takes, or of an open page noticing that something was saved.
+
+**Suspects.**
+- A leg is named as a suspect exactly when the gap is over the tolerance, and turning that bearing alone by 180° brings it within. The one that leaves the smallest gap comes first.
+- The allowed gap is the largest that would pass, and each "gap if reversed" is the gap with just that leg turned. Neither contradicts the verdict, and nor does a closure error, as it's rounded for the screen.
+- A review judges each version, and the class results each student's newest, by that exercise's tolerance as it was last set.
+- Of the accounts that they're given, the results leave out no student who isn't disabled, and nobody who has a sheet, but for the instructor who is asking.
+
+These take a loop's gap and length as given. Measuring those is only tested, against plain trigonometry and worked examples.
+
+**Sheets.**
+- A version or a decision is saved just as it was sent, and on no other sheet.
+- A student and their instructors are sent every version as it was kept, in order, each with all of its own decisions and no others.
+- A sheet is accepted exactly when its newest decision accepted it, and that's always of its newest version. It's returned until the return is answered, and any other sheet that's been handed in is waiting.
+- From an up-to-date screen, a student can always hand in a first version, or an answer to a return that changes only the returned legs. An instructor can always open someone else's sheet, and accept it or return any of its legs.
+- A version or a decision is refused if the sheet has changed since it was seen.
 
 ## What's only tested
-- That no reply tells a student anything about suspects, the tolerance or another's sheet. The tests change each secret, and compare all that a student is sent.
-- That a version is saved as it was typed, and just once, through lost replies, crashes and restarts.
-- Reading bearings, the order of suspects, lateness, out-of-date screens, people acting at once, and accounts.
+- That the whole server, on every route, tells a student nothing about suspects, the tolerance or another's sheet. The tests change each secret, and compare all that a student is sent. They use waiting, returned and accepted sheets, and tolerances in both units.
+- That a visitor sees nothing of the camp.
+- That a version or a decision is saved unchanged, and just once, through lost replies, crashes, disk faults and power cuts.
+- That every exercise is listed, that the first screen's counts are right, and that the results are given every account and list no extra ones.
+- Reading bearings, lateness, refusing a decision after the tolerance has changed, people acting at once, and accounts.
 - Everything on the page, including the plots and the spreadsheet.
+
+That only instructors set someone else's name isn't proved either, but is checked on every change.
 
 A student has their own figures, so nothing stops them from trying a reversal themselves. The app never tells them which to try, or whether it would pass.
 
 ## Where things are
 - share/ has the bearings and the geometry, which the page and the server both use.
-- src/ is the server. Start with suspects.stet and sheet.stet. state.stet has the saved data and its rules, and access.stet says who may see what.
+- src/ is the server. Start with suspects.stet and sheet.stet. state.stet has the saved data and its rules, access.stet says who may see what, and privacy.stet proves that students learn no secret.
 - site/src/ is the page, which starts in app.stet.
 
 The page uses Stet's look, data_table, sortable, zoomable, tabs, dialog, toasts and icons. It leaves out these parts, which might seem to fit:
