@@ -10,11 +10,15 @@ import ./state { State }
 pub data Listing { exercise: Brief, status: Status, is_late: Bool, newest: Traverse? }
 
 spec fn Listing.sums_up(self, sheet: Sheet) -> Bool {
-  @status == sheet.status() and @is_late == sheet.is_late(@exercise.due) and @newest == sheet.versions.last()?.traverse
+  @status == sheet.status()
+    and @is_late == sheet.is_late(@exercise.due)
+    and @newest == sheet.versions.last()?.traverse
 }
 
 export query exercises(user: User, db: State) -> List<Listing> {
-  claim succeeds and every listing in result { listing.sums_up(db.saved_sheet(listing.exercise.id, user.id)) }
+  claim succeeds and every listing in result {
+    listing.sums_up(db.saved_sheet(listing.exercise.id, user.id))
+  }
 
   access.exercises(db).map(exercise => {
     sheet = access.own_sheet(db, user, exercise.id)
