@@ -1,7 +1,7 @@
 // A student enters a loop through the page.
 import test_tabs { BrowserTab, css }
 import server/scenarios { becomes_true, wait }
-import ../share/traverse { walked }
+import ../share/traverse { Leg, leg, walked }
 import ./account { joined, signed_in }
 import ./exercises { set_meadow }
 import ./main { play }
@@ -15,6 +15,13 @@ with scenarios, test_tabs
 fn type_leg(tab: BrowserTab, number: Int, bearing: Str, paces: Str) {
   tab.type("Bearing of leg {number}", bearing)
   tab.type("Paces of leg {number}", paces)
+}
+
+// The legs that the form holds.
+fn legs_in(tab: BrowserTab) -> List<Leg> {
+  List.filled_by(tab.count(css(".leg-fields")), at => {
+    leg("{tab.value("Bearing of leg {at + 1}")}/{tab.value("Paces of leg {at + 1}")}")
+  })
 }
 
 test "a loop is drawn as it's typed, lasts through a reload, and is handed in" {
@@ -151,5 +158,29 @@ test "a version from another device comes into the form, beside what was typed" 
     expect tab.has_text(css("form"), "has changed since")
     tab.click("Hand in")
     expect history_of(camp.ann, camp.meadow).versions[2].traverse == walked("90/41 0/31 233.1/50")
+  })
+}
+
+test "a leg that was added isn't doubled when the reply to handing it in is lost" {
+  play(() => {
+    camp = Camp("10/1 20/2 30/3")
+    tab = camp.ann.open_tab("/sheets/{camp.meadow}/hand-in")
+    tab.click("Add a leg")
+    type_leg(tab, 4, "40", "4")
+    tab.set_network(:lost_reply(100))
+    tab.click("Hand in")
+    wait(1m)
+    expect legs_in(tab) == walked("10/1 20/2 30/3 40/4").legs
+  })
+}
+
+test "a figure that was typed doesn't land on another leg when a version moves the legs" {
+  play(() => {
+    camp = Camp("10/1 20/2 30/3 40/4")
+    tab = camp.ann.open_tab("/sheets/{camp.meadow}/hand-in")
+    tab.type("Bearing of leg 3", "210")
+    hand_in_as(camp.ann, camp.meadow, "20/2 30/3 40/4")
+    wait(15s)
+    expect legs_in(tab).has(leg("40/4"))
   })
 }
