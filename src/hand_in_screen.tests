@@ -184,3 +184,62 @@ test "a figure that was typed doesn't land on another leg when a version moves t
     expect legs_in(tab).has(leg("40/4"))
   })
 }
+
+type Position = Int where 0 <= it < 4
+type Change = retype(Position) | remove(Position) | add
+
+const square = "10/1 20/2 30/3 40/4"
+
+// The square with one change. Any new leg is 123°, with these paces.
+fn Change.made(self, paces: Int) -> Text {
+  var legs = square.words().list().map(it => Text(it))
+  match self {
+    :retype(at) => legs[at] = "123/{paces}"
+    :remove(at) => _ = legs.remove(at)
+    :add => legs.push("123/{paces}")
+  }
+
+  legs.join(" ")
+}
+
+fn Change.enter(self, tab: BrowserTab, paces: Int) {
+  match self {
+    :retype(at) => type_leg(tab, at + 1, "123", "{paces}")
+    :remove(at) => tab.click("Remove leg {at + 1}")
+    :add => {
+      tab.click("Add a leg")
+      type_leg(tab, 5, "123", "{paces}")
+    }
+  }
+}
+
+type Arrival = own_reply_lost | from_other_device(Change)
+
+test "however a newer version comes, the form holds a loop that its student wrote" (
+  typed: Change,
+  arrival: Arrival,
+  is_reloaded: Bool,
+) {
+  set_time_limit(2m)
+  play(() => {
+    camp = Camp(square)
+    tab = camp.ann.open_tab("/sheets/{camp.meadow}/hand-in")
+    typed.enter(tab, 777)
+    match arrival {
+      :from_other_device(other) => hand_in_as(camp.ann, camp.meadow, other.made(888))
+      :own_reply_lost => {
+        tab.set_network(:lost_reply(100))
+        tab.click("Hand in")
+      }
+    }
+
+    wait(1m)
+    tab.set_network(:ok)
+    if is_reloaded { tab.reload() }
+    newest = copy history_of(camp.ann, camp.meadow).versions[1].traverse
+    expect [newest.legs, walked(typed.made(777)).legs].has(legs_in(tab))
+
+    // A figure that they typed is never lost.
+    expect typed is :remove(_) or tab.screen().contains("777")
+  })
+}
