@@ -142,10 +142,14 @@ test "a version is handed in once, whatever the network does" {
     wait(45s)
     expect history_of(camp.ann, camp.meadow).versions.size == 2
     expect tab.address() == "/sheets/{camp.meadow}"
+
+    // No draft of it is left over.
+    tab.click("Correct it")
+    expect not tab.screen().contains("been saved")
   })
 }
 
-test "a version from another device comes into the form, beside what was typed" {
+test "a version from another device comes into the form, and what was typed is listed to copy" {
   play(() => {
     camp = Camp()
     if each(false, true) { camp.ida.send(camp.deciding(:returned([0, 1]))) }
@@ -153,7 +157,10 @@ test "a version from another device comes into the form, beside what was typed" 
     tab.type("Bearing of leg 2", "0")
     hand_in_as(camp.ann, camp.meadow, "90/41 180/30 233.1/50")
     expect becomes_true(15s, () => tab.value("Paces of leg 1") == "41")
-    tab.type("Paces of leg 2", "31")
+    expect tab.value("Bearing of leg 2") == "180°"
+    expect tab.screen().contains("hasn't been saved.\nBearing of leg 2\n0\n")
+    tab.click("Bearing of leg 2")
+    type_leg(tab, 2, "0", "31")
     tab.click("Hand in")
     expect tab.has_text(css("form"), "has changed since")
     tab.click("Hand in")

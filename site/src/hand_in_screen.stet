@@ -38,6 +38,10 @@ view EntryForm(sheet: OwnSheet) {
   live returned: List<Int> = if sheet.scope is :legs(legs) { legs } else { [] }
   live decision = calls.deciding_on(sheet.history.revision)
 
+  // A saved leg is only known by its position, so what's typed can't be merged into a newer
+  // version. Each version has a draft of its own, and an older one is listed for them to copy.
+  live number = sheet.history.versions.size + 1
+
   // allow(unchecked-edit): Handing in overwrites nothing, and `decision` notices other changes.
   var draft = Draft.of(entry.starting_from(sheet.history))
 
@@ -49,7 +53,7 @@ view EntryForm(sheet: OwnSheet) {
   <div class="workbench">
     <form
       edits={edit @draft}
-      key={@id}
+      key={(@id, @number)}
       on.submit={
         await hand_in(form)
         form.reset()
@@ -58,7 +62,7 @@ view EntryForm(sheet: OwnSheet) {
       }
     >
       <EntryFields draft={edit @draft} returned={@returned}/>
-      <drafts.Autosave name="loop"/>
+      <drafts.Autosave name="version {@number}"/>
       <footer>
         <small class="muted">"Every version that you hand in is kept."</small>
         <button class="primary">"Hand in"</button>
