@@ -4,7 +4,7 @@ import server/scenarios { becomes_true, wait }
 import ./main { play }
 import ./my_sheets { hand_in_as }
 import ./reviews { Camp }
-import ./sheet { mended }
+import ./sheet { mended, slipped }
 import ./sheet_screen { drawn, table_row }
 
 with scenarios, test_tabs
@@ -106,6 +106,27 @@ test "ticks and a comment last through a look at an earlier version" {
     tab.click("Version 2")
     tab.click("Return leg 1")
     expect tab.texts(css(".logbook blockquote")) == ["Count again."]
+  })
+}
+
+test "a tick lasts through a look at an earlier version that lacks its leg" {
+  play(() => {
+    camp = Camp()
+    hand_in_as(camp.ann, camp.meadow, "{mended} 10/5")
+    tab = open_review(camp)
+    for step in ["Select Leg 1", "Select Leg 4", "Version 1", "Version 2"] { tab.click(step) }
+    expect tab.is_visible("Return legs 1 and 4")
+  })
+}
+
+test "a tick doesn't pass to another leg when a version moves the legs" {
+  play(() => {
+    camp = Camp()
+    tab = open_review(camp)
+    tab.click("Select Leg 2")
+    hand_in_as(camp.ann, camp.meadow, "10/5 {slipped}")
+    expect becomes_true(15s, () => tab.is_visible("Version 2"))
+    expect not tab.is_checked("Select Leg 2")
   })
 }
 
