@@ -130,6 +130,50 @@ test "a tick doesn't pass to another leg when a version moves the legs" {
   })
 }
 
+type LegCount = Int where 3 <= it <= 6
+type Choice = Int where 0 <= it < 6
+type Step = tick(Choice) | look_at(Choice) | new_version(LegCount)
+type Steps = List<Step> where it.size <= 6
+
+test "what's returned is just what was ticked on the newest version" (steps: Steps) {
+  set_time_limit(2m)
+  play(() => {
+    camp = Camp()
+    hand_in_as(camp.ann, camp.meadow, "10/2 ".repeat(6))
+    tab = open_review(camp)
+    var versions = 2, legs = 6, ticked = Set<Int>()
+    for step in steps {
+      match step {
+        :tick(choice) => {
+          at = choice % legs
+          tab.click("Select Leg {at + 1}")
+          if ticked.has(at) { _ = ticked.swap_remove(at) } else { _ = ticked.add(at) }
+        }
+        :look_at(choice) => {
+          tab.click("Version {choice % versions + 1}")
+          tab.click("Version {versions}")
+        }
+        :new_version(count) => {
+          (versions, legs, ticked) = (versions + 1, count, Set<Int>())
+          hand_in_as(camp.ann, camp.meadow, "10/{versions} ".repeat(legs))
+          expect becomes_true(15s, () => tab.is_visible("Version {versions}"))
+        }
+      }
+    }
+
+    expected = List.filled_by(legs, at => at).filter(at => ticked.has(at))
+    returning = css("button[value=returned]")
+    expect tab.is_disabled(returning) == expected.is_empty()
+    if expected.is_empty() { return }
+
+    // A newer version stops the first press.
+    if versions > 2 { tab.click(returning) }
+    tab.click(returning)
+    expect camp.review().history.versions[versions - 1].decisions.map(made => made.verdict)
+      == [:returned(expected)]
+  })
+}
+
 test "accepting a loop that doesn't close has to be confirmed" {
   play(() => {
     camp = Camp()
