@@ -43,6 +43,7 @@ Sheets:
 - An instructor may accept a sheet that's over the tolerance, return legs that aren't suspects, and change a decision. The newest decision is the one that counts.
 - A version or a decision that's sent from an out-of-date screen is refused, and the person is shown what has changed.
 - If a newer version comes while a student is typing, their form starts over from it, and what they had typed is listed for them to copy.
+- A newer version also clears the legs that an instructor has ticked. Their comment stays.
 - A sheet is late if its first version came after the exercise's due time, as that is now. It's still taken.
 - An exercise's results list every student who isn't disabled, and anyone else who handed in a sheet.
 - A student who is made an instructor keeps their sheets, which only other instructors can review. They hand in no more.

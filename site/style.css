@@ -57,9 +57,6 @@ fieldset[name=code] { display: contents }
 .legs :is(strong, button, .badge) { white-space: nowrap }
 .legs button[aria-pressed=true] { outline: 2px dashed var(--alternative); outline-offset: -1px }
 
-/* An earlier version's legs can't be ticked. The boxes are only hidden, so that the ticks last. */
-.legs.earlier input[type=checkbox] { visibility: hidden }
-
 /* A phone has no room for both of the last two columns, so the distance goes. */
 @media (max-width: 40rem) {
   .legs tr > * { padding-inline: 0.4rem }

@@ -124,9 +124,11 @@ test "a tick doesn't pass to another leg when a version moves the legs" {
     camp = Camp()
     tab = open_review(camp)
     tab.click("Select Leg 2")
+    tab.type("Comment to the student (optional)", "Count again.")
     hand_in_as(camp.ann, camp.meadow, "10/5 {slipped}")
     expect becomes_true(15s, () => tab.is_visible("Version 2"))
     expect not tab.is_checked("Select Leg 2")
+    expect tab.value("Comment to the student (optional)") == "Count again."
   })
 }
 

@@ -7,7 +7,9 @@ import ./sheet_parts { returned_legs }
 import ./words
 
 // `was_bearing` and `was_paces` are the figures in the version before, if those were different.
+// No other version's leg has the same `id`, since a position may not be the same leg there.
 pub data LegRow {
+  id: Text,
   position: Int,
   name: Text,
   bearing: Text,
@@ -27,6 +29,7 @@ pub fn of(history: History, version_at: Int) -> List<LegRow> {
   for at, leg in version.traverse.legs {
     was = earlier_leg(history, version_at, at) else leg
     rows.push(LegRow {
+      id: "{version.number}-{at}",
       position: at,
       name: "Leg {at + 1}",
       bearing: "{leg.bearing}",

@@ -7,7 +7,7 @@ import ../../src/suspects { Finding }
 import ./decision_form { DecisionForm }
 import ./finding_notice { FindingNotice }
 import ./layout { BackLink, Shell }
-import ./leg_rows { LegCell }
+import ./leg_rows { LegCell, LegRow }
 import ./plot { Legend, Plot }
 import ./sheet_parts { Closure, Logbook, StatusBadges, StrideLine, VersionTabs }
 import ./words
@@ -43,12 +43,22 @@ view NextWaiting(exercise_id: Str, other_than: Str) {
 view ReviewedVersion(review: Review, at: Int) {
   live traverse = review.history.versions[at].traverse
   live finding = review.findings[at]
-  live is_newest = at == review.findings.size - 1
+  live newest = review.findings.size - 1
+  live is_newest = at == @newest
   live rows = leg_rows.of(review.history, at)
   live columns = leg_rows.columns()
     + [data_table.column("reversed", "Gap if reversed", numeric: true, has_data: false)]
-  live table =
-    data_table.table(@rows, row => row.name, @columns, leg_rows.all_on_one_page, selectable: true)
+  live earlier_table = data_table.table(@rows, row => row.id, @columns, leg_rows.all_on_one_page)
+
+  // A table forgets the ticks of rows that leave it, so the newest version has one to itself.
+  live newest_rows = leg_rows.of(review.history, @newest)
+  live newest_table = data_table.table(
+    @newest_rows,
+    row => row.id,
+    @columns,
+    leg_rows.all_on_one_page,
+    selectable: true,
+  )
 
   // The best suspect is drawn reversed, unless the instructor is trying another leg.
   var chosen: Int? = none
@@ -62,6 +72,10 @@ view ReviewedVersion(review: Review, at: Int) {
     @traverse.with_reversed(leg).legs
   } else {
     []
+  }
+
+  fn choose(leg: Int) {
+    @chosen = if @chosen == leg { none } else { leg }
   }
 
   <FindingNotice traverse={@traverse} finding={@finding} tolerance={review.basis.tolerance}/>
@@ -80,26 +94,21 @@ view ReviewedVersion(review: Review, at: Int) {
     </figure>
     <div class="stack">
       <Closure traverse={@traverse}/>
-      <data_table.Table
-        table={@table}
-        label="Legs"
-        class="legs reviewed"
-        class.earlier={not @is_newest}
-        cards={false}
-      >
-        view cell(row, field) {
-          if field == "reversed" {
-            <Reversal
-              finding={@finding}
-              leg={row.position}
-              aria-pressed={@tried == row.position}
-              on.click={@chosen = if @chosen == row.position { none } else { row.position }}
-            />
-          } else {
-            <LegCell row={row} field={field}/>
-          }
-        }
-      </data_table.Table>
+      if @is_newest {
+        <LegsTable
+          table={@newest_table}
+          finding={@finding}
+          tried={@tried}
+          on.try_leg={choose(value)}
+        />
+      } else {
+        <LegsTable
+          table={@earlier_table}
+          finding={@finding}
+          tried={@tried}
+          on.try_leg={choose(value)}
+        />
+      }
       <div class="row">
         <StrideLine history={review.history} at={at}/>
         <p class="muted end">"Press a gap to draw that leg reversed."</p>
@@ -113,8 +122,8 @@ view ReviewedVersion(review: Review, at: Int) {
       <div hidden={not @is_newest}>
         <DecisionForm
           review={review}
-          ticked={@table.selected_rows().map(row => row.position).sorted()}
-          on.decide={@table.clear_selection()}
+          ticked={@newest_table.selected_rows().map(row => row.position).sorted()}
+          on.decide={@newest_table.clear_selection()}
         />
       </div>
       if not @is_newest {
@@ -124,6 +133,23 @@ view ReviewedVersion(review: Review, at: Int) {
       }
     </div>
   </div>
+}
+
+view LegsTable(table: data_table.table<LegRow>, finding: Finding, tried: Int?, on.try_leg: Int) {
+  <data_table.Table table={table} label="Legs" class="legs reviewed" cards={false}>
+    view cell(row, field) {
+      if field == "reversed" {
+        <Reversal
+          finding={finding}
+          leg={row.position}
+          aria-pressed={tried == row.position}
+          on.click={on.try_leg(row.position)}
+        />
+      } else {
+        <LegCell row={row} field={field}/>
+      }
+    }
+  </data_table.Table>
 }
 
 view Reversal(finding: Finding, leg: Int, ...button) {

@@ -66,8 +66,7 @@ view OwnVersion(history: History, at: Int) {
   live traverse = history.versions[at].traverse
   live returned = returned_legs(history.versions[at])
   live rows = leg_rows.of(history, at)
-  live table =
-    data_table.table(@rows, row => row.name, leg_rows.columns(), leg_rows.all_on_one_page)
+  live table = data_table.table(@rows, row => row.id, leg_rows.columns(), leg_rows.all_on_one_page)
 
   <div class="workbench">
     <figure>
