@@ -19,6 +19,10 @@ test "anything else is refused" {
   expect azimuth_of(each("4°5", "1°30", "9999999999999999999999")) is none
 }
 
+test "a stray E isn't taken for a power of ten" {
+  expect azimuth_of(each("1e2", "27E1", "N4E1E")) is none
+}
+
 test "a bearing is shown in the notation that it was written in" {
   expect ["7", "247.5", "s30e", "S30W", "n5.5w"].map(text => tidied(text))
     == ["007°", "247.5°", "S30°E", "S30°W", "N5.5°W"]
