@@ -23,6 +23,38 @@ test "a stray E isn't taken for a power of ten" {
   expect azimuth_of(each("1e2", "27E1", "N4E1E")) is none
 }
 
+test "every short text is read as a geologist would read it, or else refused" {
+  var texts: List<Text> = [""]
+  for _ in 0..5 {
+    texts = texts.flat_map(text => "NSEW019.+-".bytes.map(last => "{text}{Char(last)}"))
+    for text in texts {
+      expect (text, azimuth_of(text)) == (text, in_a_notebook(text))
+    }
+  }
+}
+
+// A bearing is plain degrees, either alone or between the two letters of its quadrant.
+fn in_a_notebook(text: Str) -> Int? {
+  if text[0] is not 'N' | 'S' { return (try plain_tenths(text, most: 360.0)) % 3_600 }
+  if text.size < 2 { return none }
+  angle = try plain_tenths(text[1..text.size - 1], most: 90.0)
+  match (text[0], text[text.size - 1]) {
+    ('N', 'E') => angle
+    ('S', 'E') => 1_800 - angle
+    ('S', 'W') => 1_800 + angle
+    ('N', 'W') => (3_600 - angle) % 3_600
+    else => none
+  }
+}
+
+fn plain_tenths(text: Str, most: F64) -> Int? {
+  (whole, fraction) = text.cut('.')
+  decimals = fraction else ""
+  digits = try "{whole}{decimals}".parse_digits(10)
+  tenths = F64(digits * 10) / F64(10.pow(decimals.size))
+  if tenths == tenths.round() and tenths <= most * 10.0 { tenths.to_int() } else { none }
+}
+
 test "a bearing is shown in the notation that it was written in" {
   expect ["7", "247.5", "s30e", "S30W", "n5.5w"].map(text => tidied(text))
     == ["007°", "247.5°", "S30°E", "S30°W", "N5.5°W"]
