@@ -57,8 +57,12 @@ fn quadrant_text(azimuth: Azimuth) -> Text {
 type Degrees = Decimal(1)
 
 fn read_angle(text: Str, most: Int) -> Int? {
-  number = text.trim()
-  angle = (try Degrees.read(number.strip_suffix("°") else number)).units
+  written = text.trim()
+  number = written.strip_suffix("°") else written
+
+  // A Decimal may have a sign or an exponent, but in a bearing an E can only mean east.
+  if not number.bytes.all(c => c.is_digit() or c == '.') { return none }
+  angle = (try Degrees.read(number)).units
   if 0 <= angle <= most { angle } else { none }
 }
 
