@@ -22,7 +22,8 @@ Only the last of those is checked on data that another build saved. The server w
 
 **What's hidden.**
 - Apart from the rules, only three functions can open a saved sheet or tolerance. One opens the caller's own sheet, and the other two refuse anyone but an instructor.
-- When a student lists the exercises, opens their sheet, hands in a version or asks for their name, the reply or refusal is the same whatever the tolerances and everyone else's sheets are. So it can't tell them which legs are suspects.
+- Only six calls can read a tolerance, and each needs an instructor to do so. Only two can reverse a bearing, which are the review and the class results, and both refuse a student. On the page, only the review screen can. The compiler refuses any other, though it wouldn't notice code that turned a bearing by its own arithmetic.
+- When a student lists the exercises, opens their sheet, hands in a version or asks for their name, the reply or refusal is the same whatever the tolerances and everyone else's sheets are.
 - Setting, changing or deleting an exercise, or deciding on a sheet, never copies one of those secrets to where a student could read it. An instructor can still type it there.
 
 The last two cover just the calls that src/privacy.stet lists, which leaves out those for accounts. They say nothing of how long a reply takes, or of an open page noticing that something was saved.

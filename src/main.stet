@@ -12,9 +12,13 @@ import server/earlier_pages
 import server/http
 import server/private_rows
 import server/saved_state
+import ../share/bearing { Bearing }
 import ./access
+import ./exercises
 import ./people
 import ./privacy  // so that its claims are proved
+import ./results
+import ./reviews
 import ./routes
 import ./state { database }
 
@@ -24,6 +28,20 @@ claim never uses private_rows.read_as except [
   access.own_sheet,
   access.sheet_to_review,
   state.State.rules,
+]
+
+// A reversed bearing would hint at a suspect even with no tolerance to judge it by. So only these
+// try one, and each claims that it refuses a student.
+claim never uses Bearing.reversed except [reviews.one, results.for_exercise]
+
+// Only these can read a tolerance. privacy.stet has to list each mutation that's here.
+claim never uses access.tolerance_of except [
+  exercises.terms,
+  exercises.update,
+  exercises.delete,
+  results.for_exercise,
+  reviews.one,
+  reviews.decide,
 ]
 
 fn main() {

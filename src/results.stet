@@ -43,6 +43,7 @@ spec fn StudentResult.reports(self, sheet: Sheet, due: Moment?, tolerance: Toler
 }
 
 export query for_exercise(staff: Staff, id: Text) -> Results {
+  claim if succeeds { roles.is_instructor(staff.role) }
   claim if succeeds {
     any gather(_, _, asker, asked) returned gathered {
       asker.id == staff.id and asked == id and gathered == result

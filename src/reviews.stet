@@ -32,6 +32,8 @@ pub data Review {
 export query one(staff: Staff, db: State, exercise_id: Text, student_id: Text) -> Review {
   spec saved = db.saved_sheet(exercise_id, student_id)
 
+  claim if succeeds { roles.is_instructor(staff.role) }
+
   // Any instructor but its student can open a sheet that's been handed in, and nobody else can.
   claim if db.is_valid() {
     succeeds

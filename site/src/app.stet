@@ -2,6 +2,7 @@
 // import that file here.
 import calls { CallError }
 import site
+import ../../share/bearing { Bearing }
 import ./layout { Layout }
 import ./account_screen
 import ./exercise_screens
@@ -13,6 +14,9 @@ import ./results_screen
 import ./review_screen
 import ./sheet_screen
 import ./welcome { Welcome }
+
+// Only an instructor's review draws a bearing reversed, so no student's screen hints at a suspect.
+claim never uses Bearing.reversed except [review_screen.ReviewScreen]
 
 // The page's settings, which an ordinary app leaves as they are.
 const config = site.Config {}
