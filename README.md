@@ -37,6 +37,7 @@ The last two cover just the calls that src/privacy.stet lists, which leaves out 
 These take a loop's gap and length as given. Measuring those is only tested, against plain trigonometry and worked examples.
 
 **Sheets.**
+- The first screen is sent every exercise, each with how the person's own sheet for it stands.
 - A version or a decision is saved just as it was sent, and on no other sheet.
 - A student and their instructors are sent every version as it was kept, in order, each with all of its own decisions and no others.
 - A sheet is accepted exactly when its newest decision accepted it, and that's always of its newest version. It's returned until the return is answered, and any other sheet that's been handed in is waiting.
@@ -47,7 +48,7 @@ These take a loop's gap and length as given. Measuring those is only tested, aga
 - That the whole server, on every route, tells a student nothing about suspects, the tolerance or another's sheet. The tests change each secret, and compare all that a student is sent. They use waiting, returned and accepted sheets, and tolerances in both units.
 - That a visitor sees nothing of the camp.
 - That a version or a decision is saved unchanged, and just once, through lost replies, crashes, disk faults and power cuts.
-- That every exercise is listed, that the first screen's counts are right, and that the results are given every account and list no extra ones.
+- That the exercises are listed newest first, that the first screen's counts are right, and that the results are given every account and list no extra ones.
 - Reading bearings, lateness, refusing a decision after the tolerance has changed, people acting at once, and accounts.
 - Everything on the page, including the plots and the spreadsheet.
 

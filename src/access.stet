@@ -13,7 +13,16 @@ import ./tolerance { Tolerance }
 
 // Everyone who is signed in may see the exercises. The newest comes first.
 pub fn exercises(db: State) -> List<Brief> {
-  db.exercises.all().reversed().map(row => row.value().brief(row.key()))
+  claim every id: Text {
+    (db.exercises.row(id) is not none) == any brief in result { brief.id == id }
+  }
+
+  claim every brief in result { db.exercises.row(brief.id)?.brief(brief.id) == brief }
+
+  db.exercises.all()
+    .reversed()
+    .keys()
+    .map(id => (db.exercises.get(id) else panic("it was just listed")).brief(id))
 }
 
 const no_exercise = "There's no such exercise. It may have been deleted."

@@ -20,6 +20,13 @@ export query exercises(user: User, db: State) -> List<Listing> {
     listing.sums_up(db.saved_sheet(listing.exercise.id, user.id))
   }
 
+  // No exercise is left out.
+  claim succeeds and every id: Text {
+    if db.exercises.row(id) is some(set) {
+      any listing in result { listing.exercise == set.brief(id) }
+    }
+  }
+
   access.exercises(db).map(exercise => {
     sheet = access.own_sheet(db, user, exercise.id)
     Listing {
