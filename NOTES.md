@@ -8,6 +8,10 @@ The brief is silent on these. Each says what the app does until the owner decide
 - **Is a tolerance a distance, or a share of the loop's length?** Either, as the instructor chooses for each exercise.
 - **Is a pace one step or two?** Whichever the student counted. Their stride is the distance, in meters, that one such pace covers.
 - **What if a leg was left out, or the stride was wrong?** The instructor returns every leg, and the student may then change the whole sheet.
+- **Should a placeholder count as on time?** It does. Lateness goes by the first version, so a student can hand in any three legs before the due time, replace them days later, and not be marked late. The history shows both times. The alternative is to go by the last version that wasn't asked for by a return, which would make an honest late correction late too.
+- **Should anyone who can reach the server be able to join?** They can, with any email address. They then read every exercise's instructions and due time, appear in the results, and can hand in sheets, which are never deleted. The alternative is invitations only, by `anyone_may_join` in share/joining.stet.
+- **May an instructor change the tolerance of an exercise that they handed in as a student?** Yes. They can't open their own sheet for review, but they can read its tolerance, or loosen it until their loop closes, and no record of the change is shown. The alternative is to refuse them that exercise's terms.
+- **Should a student see the gap before they hand in?** They do, as they type. So they can reverse a bearing or trim their paces until the loop closes, and no version records the figures that they walked. The alternative is to draw it only once it's handed in.
 
 ## Rules that always hold
 Who may see and do what:
@@ -34,6 +38,7 @@ Sheets:
 - Whoever creates an account is a student. An admin is an instructor who also gives out roles.
 - A bearing is an azimuth, such as 047.5, or a quadrant bearing, such as N47.5E, to a tenth of a degree. It's shown in the notation that it was written in, and 360 is 000. Declination turns the whole loop and leaves its gap the same size, so the app doesn't ask for it.
 - A loop has 3 to 60 legs, a leg has 1 to 9,999 whole paces, and a stride is 0.30 to 3.00 m.
+- A tolerance is 0.1 to 99.9, in percent or in meters.
 - A gap is measured to the nearest centimeter, and one that equals the tolerance is within it. As a percentage it's rounded up, so a gap that's over never looks as if it were within.
 - If several legs are suspects, all are named, starting with the one that leaves the smallest gap.
 - Suspects follow the tolerance as it is now, on old versions too. Changing it changes no decision.
