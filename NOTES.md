@@ -1,17 +1,7 @@
 # Notes
 
 ## Open questions
-The brief is silent on these. Each says what the app does until the owner decides otherwise.
-
-- **Who is "the instructor" at a camp that has several?** Any of them. One server is one camp, and its instructors share all of its exercises and sheets.
-- **May students know the tolerance?** No. With it they could work out the suspects, or trim their figures until they just pass. An instructor who wants it known can write it in the exercise's instructions.
-- **Is a tolerance a distance, or a share of the loop's length?** Either, as the instructor chooses for each exercise.
-- **Is a pace one step or two?** Whichever the student counted. Their stride is the distance, in meters, that one such pace covers.
-- **What if a leg was left out, or the stride was wrong?** The instructor returns every leg, and the student may then change the whole sheet.
-- **Should a placeholder count as on time?** It does. Lateness goes by the first version, so a student can hand in any three legs before the due time, replace them days later, and not be marked late. The history shows both times. The alternative is to go by the last version that wasn't asked for by a return, which would make an honest late correction late too.
-- **Should anyone who can reach the server be able to join?** They can, with any email address. They then read every exercise's instructions and due time, appear in the results, and can hand in sheets, which are never deleted. The alternative is invitations only, by `anyone_may_join` in share/joining.stet.
-- **May an instructor change the tolerance of an exercise that they handed in as a student?** Yes. They can't open their own sheet for review, but they can read its tolerance, or loosen it until their loop closes, and no record of the change is shown. The alternative is to refuse them that exercise's terms.
-- **Should a student see the gap before they hand in?** They do, as they type. So they can reverse a bearing or trim their paces until the loop closes, and no version records the figures that they walked. The alternative is to draw it only once it's handed in.
+There are none.
 
 ## Rules that always hold
 Who may see and do what:
@@ -34,21 +24,54 @@ Sheets:
 11. After some legs are returned, the student can change those legs and no other figure.
 12. A sheet takes no more versions while it's accepted.
 
+Courses:
+
+13. Only instructors see or change a course. Nothing that a student is sent depends on it, or on whether there is one.
+14. A leg is marked off exactly when its bearing or distance differs from its matched course leg by more than the limit.
+15. Gaps, suspects and kept versions are the same whatever the course is.
+
 ## Other rules
+People:
+- One server is one camp, and its instructors share all of its exercises and sheets.
+- Anyone who can reach the server may join, with any email address. They then read every exercise's instructions and due time, appear in the results, and can hand in sheets.
 - Whoever creates an account is a student. An admin is an instructor who also gives out roles.
+- A student who is made an instructor keeps their sheets, which only other instructors can review. They hand in no more. They may read and change those exercises' tolerances and courses, and no record of a change is shown.
+
+Figures:
 - A bearing is an azimuth, such as 047.5, or a quadrant bearing, such as N47.5E, to a tenth of a degree. It's shown in the notation that it was written in, and 360 is 000. Declination turns the whole loop and leaves its gap the same size, so the app doesn't ask for it.
+- A pace is one step or two, whichever the student counted. Their stride is the distance, in meters, that one such pace covers.
+- The columns of the student's form are headed "Bearing" and "Paces".
 - A loop has 3 to 60 legs, a leg has 1 to 9,999 whole paces, and a stride is 0.30 to 3.00 m.
-- A tolerance is 0.1 to 99.9, in percent or in meters.
+- A tolerance is 0.1 to 99.9, in meters or in percent of the loop's length, as the instructor chooses for each exercise. Students aren't told it, unless an instructor writes it in the instructions.
 - A gap is measured to the nearest centimeter, and one that equals the tolerance is within it. As a percentage it's rounded up, so a gap that's over never looks as if it were within.
+- Beside a plot's gap, everyone is given the azimuth from the loop's end back to its start, to the nearest degree. A gap of 0.00 m has none. Lists and the spreadsheet give only the gap's size.
+- A student sees their gap as they type, before any version is kept.
 - If several legs are suspects, all are named, starting with the one that leaves the smallest gap.
 - Suspects follow the tolerance as it is now, on old versions too. Changing it changes no decision.
+
+Sheets:
 - A student may correct a sheet that's waiting, by handing in another version. Once it has 20 versions, they can only answer a return.
 - A return stays in force until the next decision, so a correction can only change the same legs.
+- If a leg was left out or the stride was wrong, the instructor returns every leg, and the student may then change the whole sheet.
 - A leg that's walked again may come back with the same figures.
 - An instructor may accept a sheet that's over the tolerance, return legs that aren't suspects, and change a decision. The newest decision is the one that counts.
 - A version or a decision that's sent from an out-of-date screen is refused, and the person is shown what has changed.
 - If a newer version comes while a student is typing, their form starts over from it, and what they had typed is listed for them to copy.
 - A newer version also clears the legs that an instructor has ticked. Their comment stays.
-- A sheet is late if its first version came after the exercise's due time, as that is now. It's still taken.
+- A sheet is late if its first version came after the exercise's due time, as that is now. It's still taken. A placeholder that came on time counts as on time, however late it's replaced, and the history shows both times.
 - An exercise's results list every student who isn't disabled, and anyone else who handed in a sheet.
-- A student who is made an instructor keeps their sheets, which only other instructors can review. They hand in no more.
+
+Courses:
+- An instructor may give an exercise a course, change it or remove it at any time. An exercise begins with none, and deleting one deletes its course.
+- A course has 3 to 60 legs, each a bearing in either notation and a distance from 1.00 to 9,999.99 m. Leg 1 leaves station 1, and so on. Its form draws it and shows its gap, but it needn't close.
+- Its bearing limit is 0.1° to 45.0°, at first 5.0°. Its distance limit is 0.1% to 99.9%, at first 10.0%.
+- Saving or removing a course from an out-of-date screen is refused. If someone else changes its legs while an instructor is typing, their form starts over, and what they had typed is listed for them to copy.
+- Students start at any station and go either way round. Going backward reverses the legs' order, and turns each course bearing by 180°.
+- A version is matched to the start and direction whose bearing differences add up to the least in size, leaving out the one largest. Ties go to forward, and then to the lowest station.
+- A version with a different number of legs isn't compared. The review gives both counts, and doesn't draw the course.
+- A bearing difference is the student's minus the course's, from −179.9° to +180.0°. A distance difference is the student's minus the course's, as a percentage of the course's, shown rounded away from zero to a tenth. One that equals its limit is within it.
+- If every bearing is over the limit with the same sign, the review says to check the declination. If every distance is, it says to check the stride, and gives the course's length divided by the student's total paces, to the nearest centimeter, halves up. That's given even if it's no stride that a student could enter.
+- For each version, the review says where the student started and which way they went, shows each leg's course figures and differences, marks the off legs differently from suspects, and draws the course faintly from the same start.
+- On the newest version, one button ticks the off legs and unticks the rest. An instructor may accept a sheet that has off legs.
+- The results have a Course column for the newest version: "Matches", "Leg 2 off", "Legs 1 and 3 off", "Legs 1 to 4 off" or "3 legs, not 4". It's blank without a course or a sheet. It's always the spreadsheet's last, but the screen leaves it out without a course.
+- Comparisons follow the course as it is now, on old versions too. Changing it changes no decision, but a decision from a screen that showed a different course or limits is refused as out of date.
