@@ -71,3 +71,10 @@ pub fn Offset.distance(self, stride: Stride) -> Meters {
   centimeters = (east * east + north * north).sqrt() * F64(stride.units) / F64(one_pace)
   Meters.units(centimeters.round().to_int() else panic("no loop is that long"))
 }
+
+// The way from here back to the start, to the nearest degree.
+pub fn Offset.bearing_back(self) -> Bearing {
+  angle = F64(-@east).atan2(F64(-@north)).to_degrees()
+  degrees = angle.round().to_int() else panic("an angle is at most half a turn")
+  Bearing { azimuth: (degrees * 10).floor_mod(full_turn) }
+}

@@ -43,3 +43,25 @@ test "the gap agrees with plain trigonometry" (traverse: Traverse) {
   // Half a centimeter is lost to rounding, and up to a millionth of the way to the table of sines.
   expect (F64(traverse.gap().units) - east.hypot(north)).abs() <= 0.5 + length / 1_000_000.0
 }
+
+test "the way back to the start is given to the nearest degree" {
+  (legs, expected) = each(
+    ("0/80 90/40 S36.9W/50 240/81", "090°"),
+    ("270/50 0/100 60/101 323/63", "180°"),
+    ("0/54 90/40 180/50 270/43", "143°"),
+    ("10.4/1 10.4/1 10.4/1", "190°"),
+    ("10.6/1 10.6/1 10.6/1", "191°"),
+    ("179.4/1 179.4/1 179.4/1", "359°"),
+    ("179.6/1 179.6/1 179.6/1", "000°"),
+  )
+  expect "{walked(legs).end().bearing_back()}" == expected
+}
+
+test "walking that way for the gap's length leads back to the start" (traverse: Traverse) {
+  (east, north) = (F64(traverse.end().east), F64(traverse.end().north))
+  radians = (F64(traverse.end().bearing_back().azimuth) / 10.0).to_radians()
+  gap = east.hypot(north)
+
+  // Half a degree is 0.00873 of the way.
+  expect (east + gap * radians.sin()).hypot(north + gap * radians.cos()) <= gap * 0.00873
+}

@@ -45,6 +45,7 @@ fieldset[name=code] { display: contents }
 .workbench figure { margin: 0 }
 .workbench .stats { grid-template-columns: repeat(3, auto) }
 .workbench .stats dd { font-size: clamp(1.2rem, 2.2vw, 1.75rem) }
+.toward { font: 0.875rem var(--font-sans); letter-spacing: normal; white-space: nowrap }
 
 @media (min-width: 60rem) {
   .workbench { grid-template-columns: repeat(2, minmax(0, 1fr)) }

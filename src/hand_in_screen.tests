@@ -38,7 +38,7 @@ test "a loop is drawn as it's typed, lasts through a reload, and is handed in" {
     type_leg(tab, 4, "270", "43")
 
     tab.reload()
-    expect figures(tab) == ["3.75 m", "140.25 m", "2.7%"]
+    expect figures(tab) == ["3.75 m toward 143°", "140.25 m", "2.7%"]
     tab.click("Hand in")
     expect tab.address() == "/sheets/{id}" and tab.is_visible("Awaiting review")
     expect history_of(ann, id).versions.map(version => version.traverse)

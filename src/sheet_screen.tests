@@ -33,7 +33,7 @@ test "a sheet shows its legs, its path and its gap" {
     // This ends 6 m east of its start and 8 m north. It's 82 m each way, so a meter is drawn as 4.
     hand_in_as(ann, id, "0/82 N90E/82 180/74 270/76", note: "Boggy by the creek")
     tab.reload()
-    expect figures(tab) == ["10.00 m", "314.00 m", "3.2%"]
+    expect figures(tab) == ["10.00 m toward 217°", "314.00 m", "3.2%"]
     expect table_row(tab, 2) == ["Leg 2", "N90°E", "82", "82.00 m"]
     expect drawn(tab, ".plot .gap") == "120 352 96 384"
     expect tab.texts(css(".plot .leg")) == ["1", "2", "3", "4"]
@@ -71,7 +71,7 @@ test "the newest version shows what changed, and the first is still there" {
     expect tab.texts(css("del")) == ["270°", "49"]
 
     tab.click("Version 1")
-    expect figures(tab) == ["99.00 m", "199.00 m", "49.8%"]
+    expect figures(tab) == ["99.00 m toward 090°", "199.00 m", "49.8%"]
     expect table_row(tab, 2) == ["Leg 2", "270°", "49", "49.00 m"]
   })
 }

@@ -2,7 +2,7 @@
 import avatar { Avatar }
 import locale
 import widgets/tabs
-import ../../share/traverse { Traverse }
+import ../../share/traverse { Meters, Offset, Traverse }
 import ../../src/history { History, ShownVersion }
 import ../../src/sheet { Status }
 import ./words
@@ -23,10 +23,21 @@ pub view StatusBadges(status: Status, is_late: Bool) {
 
 pub view Closure(traverse: Traverse) {
   <dl class="stats">
-    <div><dt>"Gap"</dt><dd>{words.meters(traverse.gap())}</dd></div>
+    <Gap size={traverse.gap()} end={traverse.end()}/>
     <div><dt>"Loop length"</dt><dd>{words.meters(traverse.length())}</dd></div>
     <div><dt>"Closure error"</dt><dd>"{traverse.gap_percent()}%"</dd></div>
   </dl>
+}
+
+// `end` is where the loop ends. A gap that's too small to measure has no direction.
+pub view Gap(size: Meters, end: Offset) {
+  <div>
+    <dt>"Gap"</dt>
+    <dd>
+      {words.meters(size)}
+      if size > 0.00 { " " <small class="toward">"toward {end.bearing_back()}"</small> }
+    </dd>
+  </div>
 }
 
 pub view StrideLine(history: History, at: Int) {
