@@ -68,8 +68,12 @@ form > footer { align-items: center }
 .stride { max-width: 8rem }
 .leg-list { display: grid; gap: 0.25rem; margin: 0; padding: 0; list-style: none }
 .leg-list > .returned strong { color: var(--marked) }
-.leg-fields { display: grid; flex: 1; grid-template-columns: 3.25rem 1fr 1fr; gap: 0.5rem; align-items: baseline }
+.leg-fields, .leg-headings { display: grid; flex: 1; grid-template-columns: 3.25rem 1fr 1fr; gap: 0.5rem; align-items: baseline }
 .leg-fields input { width: 100% }
+.leg-headings { font-size: 0.875rem; font-weight: 500 }
+.leg-headings + .leg-list { margin-top: -0.75rem }
+.leg-headings.movable { padding-inline: 41px 49px } /* for a row's handle and its button */
+.leg-headings > :first-child { grid-column: 2 }
 
 .blank-paper {
   display: grid;

@@ -46,6 +46,15 @@ test "a loop is drawn as it's typed, lasts through a reload, and is handed in" {
   })
 }
 
+test "the columns are headed, whether or not legs have been returned" {
+  play(() => {
+    camp = Camp()
+    if each(false, true) { camp.ida.send(camp.deciding(:returned([1]))) }
+    tab = camp.ann.open_tab("/sheets/{camp.meadow}/hand-in")
+    expect tab.texts(css(".leg-headings > *")) == ["Bearing", "Paces"]
+  })
+}
+
 test "each mistake is explained, and nothing is handed in" {
   play(() => {
     camp = Camp()

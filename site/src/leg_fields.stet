@@ -19,6 +19,7 @@ pub view FreeLegs(edit draft: Draft<Entry>) {
     @draft.legs.insert(to, moved)
   }
 
+  <Headings class="movable"/>
   <Sortable
     items={@ids}
     id={id => id}
@@ -61,6 +62,7 @@ pub view FreeLegs(edit draft: Draft<Entry>) {
 
 // All of the legs, of which only those that were returned can be changed.
 pub view ReturnedLegs(edit draft: Draft<Entry>, returned: [Int]) {
+  <Headings/>
   <ul class="leg-list" aria-label="Legs">
     for at, _leg in @draft.legs {
       <li class.returned={returned.has(at)}>
@@ -68,6 +70,11 @@ pub view ReturnedLegs(edit draft: Draft<Entry>, returned: [Int]) {
       </li>
     }
   </ul>
+}
+
+// Each field has a label of its own, so a screen reader has no use for these.
+view Headings(...div) {
+  <div class="leg-headings" aria-hidden="true" ...><span>"Bearing"</span><span>"Paces"</span></div>
 }
 
 // Enter moves on, since it would otherwise hand in a loop that's only partly copied.
