@@ -54,7 +54,7 @@ fn quadrant_text(azimuth: Azimuth) -> Text {
   "N{degrees(full_turn - azimuth)}°W"
 }
 
-type Degrees = Decimal(1)
+pub type Degrees = Decimal(1)
 
 fn read_angle(text: Str, most: Int) -> Int? {
   written = text.trim()

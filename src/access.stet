@@ -3,6 +3,7 @@
 import calls
 import server/backend { Staff, User }
 import server/private_rows { Private }
+import ../share/course { Course }
 import ./exercise { Brief, Exercise }
 import ./roles
 import ./sheet { Sheet }
@@ -31,10 +32,10 @@ pub fn find_exercise(db: State, id: Str) -> Exercise {
   db.exercises.get(id) else fail calls.not_found(no_exercise)
 }
 
-// ## Tolerances
+// ## Tolerances and courses
 // Suspects are never saved, and can't be found without the tolerance. So hiding that hides them.
 
-pub fn for_instructors(chosen: Tolerance) -> Private<Tolerance> { Private(instructors, chosen) }
+pub fn for_instructors<T: Owned>(take chosen: T) -> Private<T> { Private(instructors, chosen) }
 
 pub fn tolerance_of(db: State, staff: Staff, exercise_id: Str) -> Tolerance {
   claim if succeeds { roles.is_instructor(staff.role) }
@@ -43,6 +44,16 @@ pub fn tolerance_of(db: State, staff: Staff, exercise_id: Str) -> Tolerance {
   roles.check_at_least(staff.role, :instructor)
   stored = db.tolerances.get(exercise_id) else fail calls.not_found(no_exercise)
   stored.read(private_rows.read_as(instructors)) else panic("instructors own every tolerance")
+}
+
+// A student is refused before it's looked up, so they can't tell whether there is one.
+pub fn course_of(db: State, staff: Staff, exercise_id: Str) -> Course? {
+  claim succeeds == roles.is_instructor(staff.role)
+  claim if succeeds { result == db.saved_course(exercise_id) }
+
+  roles.check_at_least(staff.role, :instructor)
+  stored = try db.courses.get(exercise_id)
+  some(stored.read(private_rows.read_as(instructors)) else panic("instructors own every course"))
 }
 
 // ## Sheets

@@ -1,7 +1,8 @@
-import calls { Edit }
+import calls { Edit, Seen }
 import server/access_test { Customer }
 import server/scenarios { Reply, TestClient, anonymous }
 import server/two_worlds
+import ../share/course { meadow_course }
 import ./account { joined, signed_in }
 import ./exercises { Terms, meadow_terms, set_meadow }
 import ./main { play }
@@ -11,6 +12,7 @@ import ./reviews { Camp }
 import ./sheet { mended, slipped }
 import ./suspects { meters, percent }
 import ./tolerance { Tolerance }
+import ./courses
 
 // This fails if a student can see or change what's another's, or use what's only for instructors.
 // It finds each export by itself.
@@ -69,6 +71,7 @@ fn check_hidden(one: Tolerance, other: Tolerance) {
       }
     }
 
+    try_changing_course(ann, waiting.meadow)
     ida.send(waiting.deciding(:returned([1])))
     expect ids.map(id => history_of(ann, id)).map(it => (it.status, it.versions.size))
       == [(:returned, 5), (:waiting, 4), (:accepted, 1)]
@@ -97,6 +100,7 @@ test "a student can't tell what was decided about another's sheet" with scenario
       () => camp.ida.post_call(returning),
     )
     hand_in_as(bo, camp.meadow, mended)
+    try_changing_course(bo, camp.meadow)
   })
 }
 
@@ -129,7 +133,18 @@ test "only instructors can tell what a student's email address is" with scenario
       () => admin.post_call(Server.people.invite("Ann", "amy@example.com", :student)),
     )
     hand_in_as(bo, id, slipped)
+    try_changing_course(bo, id)
   })
+}
+
+// two_worlds can't make up these calls' arguments. They try each guess at what's there.
+fn try_changing_course(student: TestClient, id: Str) {
+  for outsider in [copy student, anonymous()] {
+    for guess in [none, some(meadow_course())] {
+      _ = outsider.post_call(Server.courses.set(id, Seen.of(guess), meadow_course()))
+      _ = outsider.post_call(Server.courses.remove(id, Seen.of(guess)))
+    }
+  }
 }
 
 // List what a lower role may use after `except`, so that a route that's added later is refused too.
@@ -152,7 +167,7 @@ fn set_up_users(name: Str) -> Customer {
     staff: [copy admin, copy clerk],  // They may see every user's data.
     staff_only: [
       "/_calls/camp/tally", "/_calls/people/*", "/_calls/exercises/*", "/_calls/results/*",
-      "/_calls/reviews/*",
+      "/_calls/reviews/*", "/_calls/courses/*",
     ],
     refused: [(signed_out, "/_calls/account/my_name"), (clerk, only_for_admins)],
     leavers: [(leaver, admin.new_call(Server.people.set_disabled(leaver_id, true)))],

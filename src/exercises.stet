@@ -55,6 +55,7 @@ export mutation delete(staff: Staff, edit db: State, id: Text, seen: Seen<Terms>
 
   db.exercises.remove(id)
   db.tolerances.remove(id)
+  db.courses.remove(id)
 }
 
 fn saved_terms(db: State, staff: Staff, id: Str) -> Terms {

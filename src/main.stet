@@ -14,6 +14,7 @@ import server/private_rows
 import server/saved_state
 import ../share/bearing { Bearing }
 import ./access
+import ./courses
 import ./exercises
 import ./people
 import ./privacy  // so that its claims are proved
@@ -25,6 +26,7 @@ import ./state { database }
 // Only these can look inside a private row, and those in access.stet claim whom they read for.
 claim never uses private_rows.read_as except [
   access.tolerance_of,
+  access.course_of,
   access.own_sheet,
   access.sheet_to_review,
   state.State.rules,
@@ -43,6 +45,9 @@ claim never uses access.tolerance_of except [
   reviews.one,
   reviews.decide,
 ]
+
+// The same goes for a course.
+claim never uses access.course_of except [courses.one, courses.set, courses.remove]
 
 fn main() {
   system.private_file_modes()  // so that this machine's other users can't read what it saves

@@ -4,6 +4,7 @@ import server/http
 import ./account
 import ./account_mail
 import ./camp
+import ./courses
 import ./exercises
 import ./my_sheets
 import ./people
@@ -23,6 +24,7 @@ pub fn config() -> http.Config {
 pub fn add(edit router: backend.Router) {
   account.add_routes(edit router)
   camp.add_routes(edit router)
+  courses.add_routes(edit router)
   exercises.add_routes(edit router)
   my_sheets.add_routes(edit router)
   people.add_routes(edit router)

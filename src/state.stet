@@ -4,6 +4,7 @@ import server/members
 import server/private_rows { Private }
 import server/saved_state
 import server/store
+import ../share/course { Course }
 import ./exercise { Exercise }
 import ./roles { Role }
 import ./sheet { Sheet }
@@ -19,6 +20,7 @@ pub type State {
   pub names: store.Table<Text, UserName> = store.Table(),
   pub exercises: store.Table<Text, Exercise> = store.Table(),             // by id
   pub tolerances: store.Table<Text, Private<Tolerance>> = store.Table(),  // by exercise id
+  pub courses: store.Table<Text, Private<Course>> = store.Table(),        // by exercise id
 
   // By exercise id and student id. Each is owned by its student.
   pub sheets: store.Table<(Text, Text), Private<Sheet>> = store.Table(),
@@ -26,7 +28,7 @@ pub type State {
 
 pub State is store.Tables
 
-// The owner of every tolerance. No user has this id.
+// The owner of every tolerance and course. No user has this id.
 pub const instructors = "instructors"
 
 pub const database = saved_state.Database<State>.new()
@@ -50,7 +52,7 @@ pub State is saved_state.Stored {
   // This runs after every change, whichever mutation, job or sign-up made it. If a rule is broken,
   // nothing is saved. Each `proved require` shows that no change can break its rule.
   fn rules(before: State, after: State, edit tx: saved_state.Tx) {
-    State { names, exercises, tolerances, sheets } = after
+    State { names, exercises, tolerances, courses, sheets } = after
     is_instructor = roles.is_instructor(tx.role)
 
     only_own_name = names.all_changes(before.names, (member_id, _, _) => member_id == tx.user_id)
@@ -62,6 +64,12 @@ pub State is saved_state.Stored {
         and tolerances.all_changes(before.tolerances, (_, _, _) => is_instructor),
     )
     proved require kept_exercises
+
+    kept_courses = tx.keeps_rule(
+      "only instructors set, change or remove a course",
+      courses.all_changes(before.courses, (_, _, _) => is_instructor),
+    )
+    proved require kept_courses
 
     only_grows = sheets.all_changes(before.sheets, (_, old_row, new_row) => {
       opened(new_row).continues(opened(old_row))
@@ -109,7 +117,7 @@ pub State is saved_state.Stored {
   // How the tables agree with one another. These are kept as the rules above are, and a start also
   // tests them on any rows that another build saved.
   fn invariants(before: State, after: State, edit checks: saved_state.Checks) {
-    State { names: _, exercises, tolerances, sheets } = after
+    State { names: _, exercises, tolerances, courses, sheets } = after
 
     kept_sheet_owners = checks.keeps_rule(
       "a sheet is owned by its student",
@@ -152,6 +160,25 @@ pub State is saved_state.Stored {
     )
     proved require kept_tolerance_owners
 
+    kept_course_exercises = checks.keeps_rule(
+      "each course has an exercise",
+      exercises.all_changes(
+        before.exercises,
+        (id, _, _) => exercises.has(id) or not courses.has(id),
+      )
+        and courses.all_changes(
+          before.courses,
+          (id, _, _) => exercises.has(id) or not courses.has(id),
+        ),
+    )
+    proved require kept_course_exercises
+
+    kept_course_owners = checks.keeps_rule(
+      "the instructors own every course",
+      courses.all_new_values(before.courses, row => row.owner, owner => owner == instructors),
+    )
+    proved require kept_course_owners
+
     // Each of those only looks at the rows that changed. This shows that they leave no gap.
     proved require if before.is_valid() and checks.have_passed() { after.is_valid() }
   }
@@ -174,10 +201,20 @@ pub spec fn State.saved_tolerance(self, exercise_id: Str) -> Tolerance? {
   row.read(private_rows.read_as(row.owner))
 }
 
+pub spec fn State.saved_course(self, exercise_id: Str) -> Course? {
+  row = try @courses.row(exercise_id)
+  row.read(private_rows.read_as(row.owner))
+}
+
 pub spec fn State.is_valid(self) -> Bool {
   (every id: Text {
     @tolerances.row(id)?.owner == if @exercises.row(id) is none { none } else { instructors }
   })
+    and (every id: Text {
+      if @courses.row(id) is some(row) {
+        @exercises.row(id) is not none and row.owner == instructors
+      }
+    })
     and every key: (Text, Text) {
       if @sheets.row(key) is some(row) { @exercises.row(key.0) is not none and row.owner == key.1 }
     }

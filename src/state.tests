@@ -2,6 +2,7 @@
 // never do, so nothing else would notice if a rule were weakened or removed. Each names the rule
 // that it expects to break, or another rule could refuse the change in its place.
 
+import ../share/course { meadow_course }
 import ./sheet { Decision, decision, mended, slipped, version }
 
 const meadow = Exercise { title: "Meadow loop" }
@@ -22,10 +23,11 @@ fn State.delete(edit self, id: Str) {
 }
 
 // Ida is an instructor, and everyone else is a student. Ann and Ida each have a returned sheet for
-// the meadow, and nobody has one for the creek.
+// the meadow, and nobody has one for the creek or the marsh. Only the marsh has a course.
 fn broken_by(user_id: Str, make_edit: fn(edit State)) -> Text? {
   var before = State {}
-  for id in ["meadow", "creek"] { before.set(id, meadow) }
+  for id in ["meadow", "creek", "marsh"] { before.set(id, meadow) }
+  before.courses.put("marsh", Private(instructors, meadow_course()))
   for id in ["ann", "ida"] {
     before.sheets.insert(("meadow", id), Private(id, returned_sheet()))
   }
@@ -133,4 +135,30 @@ test "the instructors own every tolerance" {
   given_away = Private(each("ann", "ida"), strict)
   expect broken_by("ida", db => db.tolerances.put("meadow", given_away))
     == "the instructors own every tolerance"
+}
+
+test "only instructors set, change or remove a course" {
+  (rule, id) = ("only instructors set, change or remove a course", each("marsh", "creek"))
+  lenient = Private(instructors, Course { ..meadow_course(), bearing_limit: 45.0 })
+  expect broken_by("ida", db => db.courses.put(id, lenient)) is none
+  expect broken_by("ida", db => db.courses.remove("marsh")) is none
+  expect broken_by("ann", db => db.courses.put(id, lenient)) == rule
+  expect broken_by("ann", db => db.courses.remove("marsh")) == rule
+}
+
+test "each course has an exercise" {
+  (rule, stray) = ("each course has an exercise", Private(instructors, meadow_course()))
+  expect broken_by("ida", db => db.courses.put("ridge", stray)) == rule
+  left_behind = broken_by("ida", db => {
+    db.exercises.remove("marsh")
+    db.tolerances.remove("marsh")
+  })
+
+  expect left_behind == rule
+}
+
+test "the instructors own every course" {
+  given_away = Private(each("ann", "ida"), meadow_course())
+  expect broken_by("ida", db => db.courses.put("meadow", given_away))
+    == "the instructors own every course"
 }
