@@ -1,30 +1,34 @@
 // Draws a loop on graph paper, with the gap where it should have closed.
 import extra/zoomable { Zoomable }
 import ../../share/traverse { Leg, Stride, Traverse }
-import ./plot_frame { Frame, Point, beside, height, is_clockwise, stations, width }
+import ./plot_frame { Frame, Point, Station, beside, height, is_clockwise, stations, width }
 
 // `marked` has the positions of the legs to draw attention to. `alternative` is another way that
 // the walk may have gone, which is drawn dashed.
 pub view Plot(stride: Stride, legs: [Leg], marked: [Int] = [], alternative: [Leg] = []) {
-  live walked = stations(stride, legs)
-  live imagined = stations(stride, alternative)
-  live frame = Frame.around(@walked + @imagined)
-  live path = @walked.map(station => @frame.point(station))
+  <Paper walked={stations(stride, legs)} marked={marked} imagined={stations(stride, alternative)}/>
+}
+
+// Each path has the start, and then where each of its legs ends.
+view Paper(walked: [Station], marked: [Int] = [], imagined: [Station] = []) {
+  live frame = Frame.around(walked + imagined)
+  live path = walked.map(station => @frame.point(station))
+  live last = walked.size - 1
   live outward = if is_clockwise(@path) { 18.0 } else { -18.0 }
 
   <Zoomable label="Plot of the loop" class="paper">
     <svg class="plot" viewBox="0 0 {width} {height}" role="img" aria-label="The path and its gap">
       <Grid frame={@frame}/>
-      if not alternative.is_empty() {
-        <g class="alternative"><Lines path={@imagined.map(station => @frame.point(station))}/></g>
+      if imagined.size > 1 {
+        <g class="alternative"><Lines path={imagined.map(station => @frame.point(station))}/></g>
       }
-      <Line class="gap" from={@path[legs.size]} to={@frame.start}/>
-      for at in 0..legs.size {
+      <Line class="gap" from={@path[@last]} to={@frame.start}/>
+      for at in 0..@last {
         <g class="leg" class.marked={marked.has(at)}>
           <DrawnLeg number={at + 1} from={@path[at]} to={@path[at + 1]} outward={@outward}/>
         </g>
       }
-      <circle class="finish" cx={@path[legs.size].x} cy={@path[legs.size].y} r="5"/>
+      <circle class="finish" cx={@path[@last].x} cy={@path[@last].y} r="5"/>
       <path
         class="start"
         d="M0 -9 8 6H-8Z"
