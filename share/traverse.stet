@@ -23,7 +23,7 @@ pub data Offset { east: Int = 0, north: Int = 0 }
 
 pub const one_pace = 1_000_000
 
-type Sine = Int where -one_pace <= it <= one_pace
+pub type Sine = Int where -one_pace <= it <= one_pace
 
 const sines: List<Sine> = List.filled_by(half_turn, angle => {
   radians = (F64(angle) / 10.0).to_radians()
@@ -35,8 +35,12 @@ fn sine(angle: Azimuth) -> Sine {
   if angle < half_turn { sines[angle] } else { -sines[angle - half_turn] }
 }
 
-pub fn Leg.east(self) -> Int { @paces * sine(@bearing.azimuth) }
-pub fn Leg.north(self) -> Int { @paces * sine((@bearing.azimuth + quarter_turn) % full_turn) }
+// How far one pace on this bearing goes to the east, and to the north.
+pub fn eastward(bearing: Bearing) -> Sine { sine(bearing.azimuth) }
+pub fn northward(bearing: Bearing) -> Sine { sine((bearing.azimuth + quarter_turn) % full_turn) }
+
+pub fn Leg.east(self) -> Int { @paces * eastward(@bearing) }
+pub fn Leg.north(self) -> Int { @paces * northward(@bearing) }
 
 pub fn Traverse.length(self) -> Meters { @stride * @legs.sum(leg => leg.paces) }
 
@@ -66,7 +70,7 @@ pub fn Traverse.with_reversed(self, at: Int) -> Traverse {
 }
 
 // The straight distance, to the nearest centimeter.
-pub fn Offset.distance(self, stride: Stride) -> Meters {
+pub fn Offset.distance(self, stride: Meters) -> Meters {
   (east, north) = (F64(@east), F64(@north))
   centimeters = (east * east + north * north).sqrt() * F64(stride.units) / F64(one_pace)
   Meters.units(centimeters.round().to_int() else panic("no loop is that long"))

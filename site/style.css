@@ -34,6 +34,7 @@
 .sign-in-again::backdrop { background: var(--background) }
 fieldset[name=code] { display: contents }
 .field-pair { display: grid; grid-template-columns: 8rem 1fr; gap: 1rem; align-items: start }
+.field-pair.even { grid-template-columns: 1fr 1fr }
 
 .badges { display: inline-flex; flex-wrap: wrap; gap: 0.35rem }
 .remarks { max-width: 46rem; white-space: pre-line; overflow-wrap: anywhere }

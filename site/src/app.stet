@@ -5,6 +5,7 @@ import site
 import ../../share/bearing { Bearing }
 import ./layout { Layout }
 import ./account_screen
+import ./course_screen
 import ./exercise_screens
 import ./hand_in_screen
 import ./home_screen

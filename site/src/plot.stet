@@ -1,13 +1,16 @@
 // Draws a loop on graph paper, with the gap where it should have closed.
 import extra/zoomable { Zoomable }
+import ../../share/course { CourseLeg }
 import ../../share/traverse { Leg, Stride, Traverse }
-import ./plot_frame { Frame, Point, Station, beside, height, is_clockwise, stations, width }
+import ./plot_frame { Frame, Point, Station, beside, course_stations, height, is_clockwise, stations, width }
 
 // `marked` has the positions of the legs to draw attention to. `alternative` is another way that
 // the walk may have gone, which is drawn dashed.
 pub view Plot(stride: Stride, legs: [Leg], marked: [Int] = [], alternative: [Leg] = []) {
   <Paper walked={stations(stride, legs)} marked={marked} imagined={stations(stride, alternative)}/>
 }
+
+pub view CoursePlot(legs: [CourseLeg]) { <Paper walked={course_stations(legs)}/> }
 
 // Each path has the start, and then where each of its legs ends.
 view Paper(walked: [Station], marked: [Int] = [], imagined: [Station] = []) {

@@ -1,5 +1,6 @@
 // Fits a loop onto a sheet of graph paper, with north up and one scale in both directions.
-import ../../share/traverse { Leg, Stride, one_pace }
+import ../../share/course { CourseLeg, centimeter }
+import ../../share/traverse { Leg, Meters, Offset, Stride, one_pace }
 
 pub const width = 520.0
 pub const height = 440.0
@@ -15,11 +16,19 @@ pub data Point { x: F64, y: F64 }
 
 // Returns the start, and then where each leg ends.
 pub fn stations(stride: Stride, legs: [Leg]) -> List<Station> {
+  follow(stride, legs.map(leg => Offset { east: leg.east(), north: leg.north() }))
+}
+
+pub fn course_stations(legs: [CourseLeg]) -> List<Station> {
+  follow(centimeter, legs.map(leg => Offset { east: leg.east(), north: leg.north() }))
+}
+
+fn follow(stride: Meters, moves: [Offset]) -> List<Station> {
   to_meters = F64(stride.units) / 100.0 / F64(one_pace)
   var here = Station {}, reached: List<Station> = [Station {}]
-  for leg in legs {
-    here.east += F64(leg.east()) * to_meters
-    here.north += F64(leg.north()) * to_meters
+  for move in moves {
+    here.east += F64(move.east) * to_meters
+    here.north += F64(move.north) * to_meters
     reached.push(here)
   }
 
