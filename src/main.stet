@@ -47,7 +47,7 @@ claim never uses access.tolerance_of except [
 ]
 
 // The same goes for a course.
-claim never uses access.course_of except [courses.one, courses.set, courses.remove]
+claim never uses access.course_of except [courses.one, courses.set, courses.remove, reviews.one, reviews.decide]
 
 fn main() {
   system.private_file_modes()  // so that this machine's other users can't read what it saves

@@ -2,8 +2,10 @@
 import calls { Seen }
 import server/backend { Staff, Tx }
 import server/private_rows { Private }
+import ../share/course { Course }
 import ./access
 import ./account
+import ./comparison { Comparison }
 import ./exercise { Brief, Remarks }
 import ./history { History }
 import ./roles
@@ -13,19 +15,20 @@ import ./suspects { Finding }
 import ./tolerance { Tolerance }
 
 // What a decision rests on. If any of it has changed, the instructor has to look again.
-pub data Basis { revision: Int, tolerance: Text }
+pub data Basis { revision: Int, tolerance: Text, course: Course? }
 
-fn Basis.new(sheet: Sheet, tolerance: Tolerance) -> Basis {
-  Basis { revision: sheet.revision(), tolerance: tolerance.label() }
+fn Basis.new(sheet: Sheet, tolerance: Tolerance, course: Course?) -> Basis {
+  Basis { revision: sheet.revision(), tolerance: tolerance.label(), course }
 }
 
-// There's a finding for each version.
+// There's a finding for each version, and a comparison too if the exercise has a course.
 pub data Review {
   exercise: Brief,
   student_id: Text,
   student: Text,
   history: History,
   findings: List<Finding>,
+  comparisons: List<Comparison>,
   basis: Basis,
 }
 
@@ -59,8 +62,21 @@ export query one(staff: Staff, db: State, exercise_id: Text, student_id: Text) -
       }
   }
 
+  // So is each comparison, by this exercise's course.
+  claim if succeeds { result.basis.course == db.saved_course(exercise_id) }
+  claim if succeeds {
+    if db.saved_course(exercise_id) is some(measured) {
+      result.comparisons.size == saved.versions.size and every at in 0..saved.versions.size {
+        result.comparisons[at] == comparison.compare(saved.versions[at].traverse, measured)
+      }
+    } else {
+      result.comparisons.is_empty()
+    }
+  }
+
   exercise = access.find_exercise(db, exercise_id)
   tolerance = access.tolerance_of(db, staff, exercise_id)
+  course = access.course_of(db, staff, exercise_id)
   sheet = access.sheet_to_review(db, staff, exercise_id, student_id)
   Review {
     exercise: exercise.brief(exercise_id),
@@ -68,10 +84,16 @@ export query one(staff: Staff, db: State, exercise_id: Text, student_id: Text) -
     student: account.name_of(db, student_id),
     history: history.of(db, sheet, exercise.due),
     findings: sheet.versions.map(version => suspects.examine(version.traverse, tolerance)),
-    basis: Basis(sheet, tolerance),
+    comparisons: if course is some(measured) {
+      sheet.versions.map(version => comparison.compare(version.traverse, measured))
+    } else {
+      []
+    },
+    basis: Basis(sheet, tolerance, course),
   }
 }
 
+// allow(mass-assignment): The course that they saw is only compared.
 export mutation decide(
   staff: Staff,
   edit db: State,
@@ -105,7 +127,8 @@ export mutation decide(
       and earlier.fits(sent)
       and seen.value.revision == earlier.versions.size + earlier.decisions.size
       and (old db).saved_tolerance(exercise_id) is some(chosen)
-      and seen.value.tolerance == chosen.label())
+      and seen.value.tolerance == chosen.label()
+      and seen.value.course == (old db).saved_course(exercise_id))
 
   // The rules go by the transaction's user, and a proof doesn't know that it's `staff`.
   instructor_id = tx.user_id
@@ -113,8 +136,12 @@ export mutation decide(
 
   var sheet = access.sheet_to_review(db, staff, exercise_id, student_id)
   seen.check_unchanged(
-    Basis(sheet, access.tolerance_of(db, staff, exercise_id)),
-    message: "This sheet or its tolerance has changed since you saw it. Look again, and then decide.",
+    Basis(
+      sheet,
+      access.tolerance_of(db, staff, exercise_id),
+      access.course_of(db, staff, exercise_id),
+    ),
+    message: "This sheet, its tolerance or its course has changed since you saw it. Look again, and then decide.",
   )
   version = sheet.versions.size
   sheet.decide(Decision { version, verdict, comment, instructor_id, made: tx.now })

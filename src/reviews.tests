@@ -1,9 +1,12 @@
 import calls { Edit, ExportCall }
 import tasks
 import server/scenarios { TestClient, power_loss, start }
+import ../share/course { meadow_course, measured }
 import ../share/traverse { walked }
 import ./exercises { Terms, meadow_terms, set_meadow }
 import ./account { joined, signed_in }
+import ./comparison { east_for_west, miscounted, triangle }
+import ./courses { set_course }
 import ./main { is_confirmed, play }
 import ./my_sheets { hand_in_as, handing_in, history_of }
 import ./people { invited }
@@ -21,6 +24,15 @@ pub fn Camp.new(legs: Str = slipped) -> Camp {
   hand_in_as(ann, meadow, legs)
   Camp { ida, ann, ann_id, meadow }
 }
+
+// The same, once Ida has measured the meadow's course.
+pub fn Camp.with_course(legs: Str) -> Camp {
+  camp = Camp(legs)
+  camp.set_course(meadow_course())
+  camp
+}
+
+pub fn Camp.set_course(self, course: Course?) { set_course(@ida, @meadow, course) }
 
 // The same people, with another exercise like the first for which Ann has handed in these legs.
 pub fn Camp.with_new_exercise(self, legs: Str) -> Camp {
@@ -89,6 +101,57 @@ test "a decision is refused if the sheet or the tolerance has changed since it w
     }
 
     expect camp.ida.send(accepting) fails e and e.message.contains("has changed since you saw it")
+  })
+}
+
+test "a decision is refused if the course or its limits have changed since it was seen" {
+  play(() => {
+    usual = meadow_course()
+    (seen, now): (Course?, Course?) = each(
+      (none, some(usual)),
+      (some(usual), none),
+      (some(usual), some(Course { ..usual, bearing_limit: 5.1 })),
+      (some(usual), some(Course { ..usual, distance_limit: 50.0 })),
+      (some(usual), some(measured("0/80 90/40 143.1/50 240.3/80.61"))),
+    )
+    camp = Camp(miscounted)
+    camp.set_course(seen)
+    accepting = camp.deciding(:accepted)
+    camp.set_course(now)
+    expect camp.ida.send(accepting) fails e and e.message.contains("has changed since you saw it")
+
+    // It's taken if the course is again as it was shown.
+    camp.set_course(seen)
+    camp.ida.send(accepting)
+  })
+}
+
+test "every version's comparison follows the course, and nothing else in a review does" {
+  play(() => {
+    camp = Camp(triangle)
+    hand_in_as(camp.ann, camp.meadow, "90/40 0/30 306.9/50")
+    hand_in_as(camp.ann, camp.meadow, east_for_west)
+    camp.ida.send(camp.deciding(:returned([2])))
+    without = camp.review()
+    expect without.comparisons.is_empty() and without.findings[1].suspects == [1]
+    cases: List<(Course, List<List<Int>?>)> = [
+      (meadow_course(), [none, none, some([2])]),
+      (measured("90/45 180/30 306.9/50"), [some([0]), some([0, 1]), none]),
+    ]
+    for (course, expected) in cases {
+      camp.set_course(course)
+      review = camp.review()
+      expect review.comparisons.map(it => if it is :matched(found) {
+        some(found.off_legs())
+      } else {
+        none
+      }) == expected
+
+      expect (review.history, review.findings) == (without.history, without.findings)
+    }
+
+    camp.set_course(none)
+    expect camp.review() == without
   })
 }
 
