@@ -13,6 +13,7 @@
   --gap-color: light-dark(#c62f2f, #ff8a80);
   --marked: light-dark(#b45f06, #f5b556);
   --alternative: light-dark(#23804f, #6fd39b);
+  --off-course: light-dark(#6b3fb5, #c4a7ff);
 }
 
 .back { display: inline-flex; align-items: center; gap: 0.35rem; text-decoration: none }
@@ -53,7 +54,10 @@ fieldset[name=code] { display: contents }
   .workbench > figure { position: sticky; top: 4.5rem }
 }
 
-.finding p { margin: 0.15rem 0 }
+.finding p, .course-notice p { margin: 0.15rem 0 }
+.course-heading { justify-content: space-between }
+.badge.off { background: color-mix(in srgb, var(--off-course) 14%, transparent); color: var(--off-course) }
+.over { color: var(--off-course); font-weight: 700 }
 .tally { margin-block: 0.75rem }
 .legs :is(th, td) { white-space: normal }
 .legs :is(strong, button, .badge) { white-space: nowrap }

@@ -6,10 +6,11 @@ import ./matching { Route }
 
 pub type Comparison = matched(Match) | other_count(legs: Int, course_legs: Int)
 
-// `likely_stride` is only there if the stride should be checked.
+// `off_legs` has positions. `likely_stride` is only there if the stride should be checked.
 pub data Match {
   route: Route,
   legs: List<ComparedLeg>,
+  off_legs: List<Int>,
   suggests_declination: Bool,
   likely_stride: Meters?,
 }
@@ -23,7 +24,7 @@ pub data ComparedLeg {
   is_distance_off: Bool,
 }
 
-pub fn ComparedLeg.is_off(self) -> Bool { @is_bearing_off or @is_distance_off }
+fn ComparedLeg.is_off(self) -> Bool { @is_bearing_off or @is_distance_off }
 
 // The rule, on the figures as they were entered, with nothing rounded.
 pub spec fn differs_too_much(
@@ -76,10 +77,11 @@ pub fn compare(traverse: Traverse, course: Course) -> Comparison {
     :matched(found) => traverse.legs.size == course.legs.size
       and found.route.is_best(traverse, course)
       and found.legs.size == traverse.legs.size
+      and (every at in found.off_legs { 0 <= at < traverse.legs.size })
       and every at in 0..traverse.legs.size {
         measured = found.route.leg(course, at)
         found.legs[at] == compare_leg(traverse.legs[at], traverse.stride, measured, course)
-          and found.legs[at].is_off()
+          and found.off_legs.has(at)
             == differs_too_much(traverse.legs[at], traverse.stride, measured, course)
       }
   }
@@ -111,6 +113,7 @@ pub fn compare(traverse: Traverse, course: Course) -> Comparison {
   :matched(Match {
     route,
     legs,
+    off_legs: off_positions(legs),
     suggests_declination: is_turned,
     likely_stride: if is_scaled { stride_to_fit(traverse, course) } else { none },
   })
@@ -122,14 +125,9 @@ fn stride_to_fit(traverse: Traverse, measured: Course) -> Meters {
   Meters.units((2 * course.length(measured.legs).units + paces).floor_div(2 * paces))
 }
 
-// The positions of the legs that are off, in order.
-pub fn Match.off_legs(self) -> List<Int> {
-  claim every at: Int {
-    result.has(at) == (0 <= at < @legs.size and @legs[at].is_off())
-  }
-
+fn off_positions(legs: [ComparedLeg]) -> List<Int> {
   var off = List<Int>()
-  for at, leg in @legs {
+  for at, leg in legs {
     if leg.is_off() { off.push(at) }
   }
 

@@ -24,26 +24,26 @@ fn Match.differences(self) -> List<Text> {
 test "east for west puts just that leg off" {
   found = matched(east_for_west)
   expect found.differences() == ["0.0 0.0", "0.0 0.0", "73.8 0.0", "-0.3 0.5"]
-  expect found.off_legs() == [2] and not found.suggests_declination and found.likely_stride is none
+  expect found.off_legs == [2] and not found.suggests_declination and found.likely_stride is none
 }
 
 test "a difference that equals its limit is within it" {
   (within, over) = (matched(at_the_limits), matched(over_the_limits))
-  expect within.differences()[..2] == ["-5.0 10.0", "5.0 -10.0"] and within.off_legs().is_empty()
+  expect within.differences()[..2] == ["-5.0 10.0", "5.0 -10.0"] and within.off_legs.is_empty()
   expect over.differences()[..3] == ["-5.1 10.0", "5.0 -10.0", "-0.1 12.0"]
-  expect over.off_legs() == [0, 2]
+  expect over.off_legs == [0, 2]
 }
 
 test "a distance that's barely over its limit is shown as over" {
   found = matched("0/1100 120/900 240/100", on: measured("0/999.99 120/1000.01 240/100.01"))
-  expect found.differences() == ["0.0 10.1", "0.0 -10.1", "0.0 -0.1"] and found.off_legs() == [0, 1]
+  expect found.differences() == ["0.0 10.1", "0.0 -10.1", "0.0 -0.1"] and found.off_legs == [0, 1]
 }
 
 test "a loop is compared from its own start, in its own direction" {
-  expect matched("143/63 240/101 0/100 90/50", stride: 0.80).off_legs().is_empty()
+  expect matched("143/63 240/101 0/100 90/50", stride: 0.80).off_legs.is_empty()
   found = matched(backward_with_a_slip, stride: 0.80)
   expect found.legs.map(leg => "{leg.measured.bearing}") == ["270°", "180°", "060.3°", "323.1°"]
-  expect found.off_legs() == [1] and found.legs[1].bearing_difference == 180.0
+  expect found.off_legs == [1] and found.legs[1].bearing_difference == 180.0
 }
 
 test "bearings that are all off the same way point to the declination" {
@@ -101,5 +101,5 @@ test "wherever a student starts and whichever way they go, just the leg that the
 
   :matched(found) = compare(Traverse { stride: 1.00, legs }, measured(pentagon)) else never
   expect found.route == Route { start, direction }
-  expect found.off_legs() == [Int(slip_at)].filter(_ => is_off)
+  expect found.off_legs == [Int(slip_at)].filter(_ => is_off)
 }

@@ -9,11 +9,11 @@ import ./sheet_screen { drawn, table_row }
 
 with scenarios, test_tabs
 
-fn open_review(camp: Camp) -> BrowserTab {
+pub fn open_review(camp: Camp) -> BrowserTab {
   camp.ida.open_tab("/exercises/{camp.meadow}/sheets/{camp.ann_id}")
 }
 
-fn finding(tab: BrowserTab) -> List<Text> { tab.texts(css(".finding p")) }
+pub fn finding(tab: BrowserTab) -> List<Text> { tab.texts(css(".finding p")) }
 fn logbook(tab: BrowserTab) -> List<Text> { tab.texts(css(".logbook p")) }
 
 test "an instructor sees the suspect and the loop that it would make, and its student doesn't" {

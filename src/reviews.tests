@@ -142,7 +142,7 @@ test "every version's comparison follows the course, and nothing else in a revie
       camp.set_course(course)
       review = camp.review()
       expect review.comparisons.map(it => if it is :matched(found) {
-        some(found.off_legs())
+        some(found.off_legs)
       } else {
         none
       }) == expected

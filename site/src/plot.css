@@ -13,6 +13,10 @@ text { font: 600 13px var(--font-sans); text-anchor: middle; dominant-baseline: 
 .leg.marked line { stroke-width: 3.5 }
 .gap { stroke: var(--gap-color); stroke-width: 2; stroke-dasharray: 1 4.5 }
 .alternative line { stroke: var(--alternative); stroke-width: 1.75; stroke-dasharray: 7 6 }
+.course { opacity: 0.25 }
+.course line { stroke: var(--off-course); stroke-width: 7 }
+.leg rect { fill: var(--off-course) }
+.leg text.off { fill: var(--paper); stroke: none }
 .start { fill: var(--ink); stroke: var(--paper); stroke-width: 1.5 }
 .finish { fill: var(--paper); stroke: var(--gap-color); stroke-width: 2.5 }
 .north, .scale text { fill: var(--muted-foreground) }
@@ -38,3 +42,5 @@ figcaption .key-start::before { content: "▲"; width: auto; color: var(--ink) }
 .key-gap::before { border-top: 3px dotted var(--gap-color) }
 .key-marked::before { border-top: 4px solid var(--marked) }
 .key-alternative::before { border-top: 2px dashed var(--alternative) }
+.key-course::before { border-top: 7px solid var(--off-course); opacity: 0.25 }
+figcaption .key-off::before { width: 0.875rem; height: 0.875rem; border-radius: 3px; background: var(--off-course) }

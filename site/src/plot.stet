@@ -5,16 +5,17 @@ import ../../share/traverse { Leg, Stride, Traverse }
 import ./plot_frame { Frame, Point, Station, beside, course_stations, height, is_clockwise, stations, width }
 
 // `marked` has the positions of the legs to draw attention to. `alternative` is another way that
-// the walk may have gone, which is drawn dashed.
-pub view Plot(stride: Stride, legs: [Leg], marked: [Int] = [], alternative: [Leg] = []) {
-  <Paper walked={stations(stride, legs)} marked={marked} imagined={stations(stride, alternative)}/>
+// the walk may have gone, which is drawn dashed. `course` is drawn faintly underneath, and the
+// legs that are `off` it have their numbers boxed.
+pub view Plot(stride: Stride, legs: [Leg], marked: [Int] = [], alternative: [Leg] = [], course: [CourseLeg] = [], off: [Int] = []) {
+  <Paper walked={stations(stride, legs)} marked={marked} imagined={stations(stride, alternative)} measured={course_stations(course)} off={off}/>
 }
 
 pub view CoursePlot(legs: [CourseLeg]) { <Paper walked={course_stations(legs)}/> }
 
 // Each path has the start, and then where each of its legs ends.
-view Paper(walked: [Station], marked: [Int] = [], imagined: [Station] = []) {
-  live frame = Frame.around(walked + imagined)
+view Paper(walked: [Station], marked: [Int] = [], imagined: [Station] = [], measured: [Station] = [], off: [Int] = []) {
+  live frame = Frame.around(walked + imagined + measured)
   live path = walked.map(station => @frame.point(station))
   live last = walked.size - 1
   live outward = if is_clockwise(@path) { 18.0 } else { -18.0 }
@@ -22,13 +23,16 @@ view Paper(walked: [Station], marked: [Int] = [], imagined: [Station] = []) {
   <Zoomable label="Plot of the loop" class="paper">
     <svg class="plot" viewBox="0 0 {width} {height}" role="img" aria-label="The path and its gap">
       <Grid frame={@frame}/>
+      if measured.size > 1 {
+        <g class="course"><Lines path={measured.map(station => @frame.point(station))}/></g>
+      }
       if imagined.size > 1 {
         <g class="alternative"><Lines path={imagined.map(station => @frame.point(station))}/></g>
       }
       <Line class="gap" from={@path[@last]} to={@frame.start}/>
       for at in 0..@last {
         <g class="leg" class.marked={marked.has(at)}>
-          <DrawnLeg number={at + 1} from={@path[at]} to={@path[at + 1]} outward={@outward}/>
+          <DrawnLeg number={at + 1} from={@path[at]} to={@path[at + 1]} outward={@outward} is_off={off.has(at)}/>
         </g>
       }
       <circle class="finish" cx={@path[@last].x} cy={@path[@last].y} r="5"/>
@@ -44,12 +48,14 @@ view Paper(walked: [Station], marked: [Int] = [], imagined: [Station] = []) {
 }
 
 // Says what a plot's marks mean. `marked` and `alternative` are left out if they're empty.
-pub view Legend(marked: Str = "", alternative: Str = "") {
+pub view Legend(marked: Str = "", alternative: Str = "", has_course: Bool = false, has_off: Bool = false) {
   <figcaption>
     <span class="key-start">"Start"</span>
     <span class="key-gap">"Gap"</span>
     if not marked.is_empty() { <span class="key-marked">{marked}</span> }
     if not alternative.is_empty() { <span class="key-alternative">{alternative}</span> }
+    if has_course { <span class="key-course">"Course"</span> }
+    if has_off { <span class="key-off">"Off course"</span> }
   </figcaption>
 }
 
@@ -65,7 +71,7 @@ pub view Thumbnail(traverse: Traverse) {
   </svg>
 }
 
-view DrawnLeg(number: Int, from: Point, to: Point, outward: F64) {
+view DrawnLeg(number: Int, from: Point, to: Point, outward: F64, is_off: Bool) {
   live middle = beside(from, to, 0.0)
   live label = beside(from, to, outward)
   live heading = (to.y - from.y).atan2(to.x - from.x).to_degrees()
@@ -73,7 +79,8 @@ view DrawnLeg(number: Int, from: Point, to: Point, outward: F64) {
   <Line from={from} to={to}/>
   <path d="M6 0-5 5V-5Z" transform="translate({@middle.x} {@middle.y}) rotate({@heading})"/>
   <circle cx={to.x} cy={to.y} r="3"/>
-  <text x={@label.x} y={@label.y}>"{number}"</text>
+  if is_off { <rect x={@label.x - 11.0} y={@label.y - 11.0} width="22" height="22" rx="5"/> }
+  <text class.off={is_off} x={@label.x} y={@label.y}>"{number}"</text>
 }
 
 view Grid(frame: Frame) {

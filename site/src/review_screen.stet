@@ -1,9 +1,11 @@
-// An instructor's view of one sheet, with its suspects.
+// An instructor's view of one sheet, with its suspects and the legs that are off the course.
 import extra/data_table
 import ../../share/traverse { Leg }
+import ../../src/comparison { Match }
 import ../../src/results
 import ../../src/reviews { Review }
 import ../../src/suspects { Finding }
+import ./course_check { CourseNotice, CourseTable, OffBadge }
 import ./decision_form { DecisionForm }
 import ./finding_notice { FindingNotice }
 import ./layout { BackLink, Shell }
@@ -43,6 +45,9 @@ view NextWaiting(exercise_id: Str, other_than: Str) {
 view ReviewedVersion(review: Review, at: Int) {
   live traverse = review.history.versions[at].traverse
   live finding = review.findings[at]
+  live compared = review.comparisons.get(at)
+  live matched: Match? = if @compared is some(:matched(found)) { found } else { none }
+  live off: List<Int> = @matched?.off_legs else []
   live newest = review.findings.size - 1
   live is_newest = at == @newest
   live rows = leg_rows.of(review.history, at)
@@ -78,7 +83,13 @@ view ReviewedVersion(review: Review, at: Int) {
     @chosen = if @chosen == leg { none } else { leg }
   }
 
+  fn tick_off_legs() {
+    @newest_table.clear_selection()
+    for leg in @off { @newest_table.toggle_row(@newest_rows[leg].id, extend: false) }
+  }
+
   <FindingNotice traverse={@traverse} finding={@finding} tolerance={review.basis.tolerance}/>
+  if @compared is some(compared) { <CourseNotice comparison={compared}/> }
   <div class="workbench">
     <figure>
       <Plot
@@ -86,10 +97,14 @@ view ReviewedVersion(review: Review, at: Int) {
         legs={@traverse.legs}
         marked={@finding.suspects}
         alternative={@alternative}
+        course={@matched?.legs.map(leg => leg.measured) else []}
+        off={@off}
       />
       <Legend
         marked={if @finding.suspects.is_empty() { "" } else { "Suspect" }}
         alternative={@tried.map(leg => "With leg {leg + 1} reversed") else ""}
+        has_course={@matched is not none}
+        has_off={not @off.is_empty()}
       />
     </figure>
     <div class="stack">
@@ -98,6 +113,7 @@ view ReviewedVersion(review: Review, at: Int) {
         <LegsTable
           table={@newest_table}
           finding={@finding}
+          off={@off}
           tried={@tried}
           on.try_leg={choose(value)}
         />
@@ -105,6 +121,7 @@ view ReviewedVersion(review: Review, at: Int) {
         <LegsTable
           table={@earlier_table}
           finding={@finding}
+          off={@off}
           tried={@tried}
           on.try_leg={choose(value)}
         />
@@ -113,6 +130,13 @@ view ReviewedVersion(review: Review, at: Int) {
         <StrideLine history={review.history} at={at}/>
         <p class="muted end">"Press a gap to draw that leg reversed."</p>
       </div>
+      if @matched is some(matched) and review.basis.course is some(course) {
+        <CourseTable found={matched} course={course}>
+          if @is_newest {
+            <button disabled={@off.is_empty()} on.click={tick_off_legs()}>"Tick the off legs"</button>
+          }
+        </CourseTable>
+      }
       note = review.history.versions[at].note
       if not note.is_blank() {
         <p class="remarks">"{review.student} notes: " <i>{note}</i></p>
@@ -135,7 +159,7 @@ view ReviewedVersion(review: Review, at: Int) {
   </div>
 }
 
-view LegsTable(table: data_table.table<LegRow>, finding: Finding, tried: Int?, on.try_leg: Int) {
+view LegsTable(table: data_table.table<LegRow>, finding: Finding, off: [Int], tried: Int?, on.try_leg: Int) {
   <data_table.Table table={table} label="Legs" class="legs reviewed" cards={false}>
     view cell(row, field) {
       if field == "reversed" {
@@ -147,6 +171,7 @@ view LegsTable(table: data_table.table<LegRow>, finding: Finding, tried: Int?, o
         />
       } else {
         <LegCell row={row} field={field}/>
+        if field == "name" and off.has(row.position) { " " <OffBadge/> }
       }
     }
   </data_table.Table>

@@ -16,6 +16,9 @@ pub fn legs(positions: [Int]) -> Text {
   if count == 1 { "leg {numbers}" } else { "legs {numbers}" }
 }
 
+// For a phrase from this file that begins a sentence.
+pub fn capitalized(phrase: Str) -> Text { "{phrase[..1].upper_ascii()}{phrase[1..]}" }
+
 pub fn due(deadline: Moment?) -> Text {
   if deadline is some(at) { "Due {locale.date_time(at)}" } else { "No due time" }
 }
