@@ -133,3 +133,13 @@ fn off_positions(legs: [ComparedLeg]) -> List<Int> {
 
   off
 }
+
+// As much of a comparison as the class results need.
+pub type Summary = off_legs(List<Int>) | other_count(legs: Int, course_legs: Int)
+
+pub fn Comparison.summary(self) -> Summary {
+  match self {
+    :matched(found) => :off_legs(found.off_legs)
+    :other_count(legs, course_legs) => :other_count(legs, course_legs)
+  }
+}

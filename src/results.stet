@@ -1,9 +1,11 @@
 // How the whole class is doing, for instructors.
 import server/backend { Staff }
 import server/members { Member }
+import ../share/course { Course }
 import ../share/traverse { Traverse }
 import ./access
 import ./account
+import ./comparison { Summary }
 import ./exercise { Brief }
 import ./roles
 import ./sheet { Sheet, Status }
@@ -11,7 +13,12 @@ import ./state { database, State }
 import ./suspects
 import ./tolerance { Tolerance }
 
-pub data Results { exercise: Brief, tolerance: Text, students: List<StudentResult> }
+pub data Results {
+  exercise: Brief,
+  tolerance: Text,
+  has_course: Bool,
+  students: List<StudentResult>,
+}
 
 pub data StudentResult {
   key id: Text,
@@ -29,6 +36,7 @@ pub data Newest {
   traverse: Traverse,
   closes: Bool,
   suspects: List<Int>,
+  comparison: Summary?,
 }
 
 spec fn StudentResult.reports(self, sheet: Sheet, due: Moment?, tolerance: Tolerance) -> Bool {
@@ -40,6 +48,14 @@ spec fn StudentResult.reports(self, sheet: Sheet, due: Moment?, tolerance: Toler
     and shown.traverse == kept.traverse
     and shown.closes == tolerance.allows(kept.traverse)
     and shown.suspects == suspects.find(kept.traverse, tolerance)
+}
+
+spec fn Newest.is_compared_with(self, course: Course?) -> Bool {
+  measured = course else return @comparison is none
+  match comparison.compare(@traverse, measured) {
+    :matched(found) => @comparison is some(:off_legs(off)) and off == found.off_legs
+    :other_count(legs, course_legs) => @comparison == some(:other_count(legs, course_legs))
+  }
 }
 
 export query for_exercise(staff: Staff, id: Text) -> Results {
@@ -68,6 +84,13 @@ fn gather(db: State, everyone: [Member], staff: Staff, id: Str) -> Results {
       }
   }
 
+  // And by this exercise's course, if it has one.
+  claim if succeeds {
+    result.has_course == (db.saved_course(id) is not none) and every row in result.students {
+      if row.newest is some(shown) { shown.is_compared_with(db.saved_course(id)) }
+    }
+  }
+
   // No sheet waits unseen, and no student is left out who still has to hand one in.
   claim if succeeds {
     every member in everyone {
@@ -86,6 +109,7 @@ fn gather(db: State, everyone: [Member], staff: Staff, id: Str) -> Results {
 
   exercise = access.find_exercise(db, id)
   tolerance = access.tolerance_of(db, staff, id)
+  course = access.course_of(db, staff, id)
   sheets = access.sheets_to_review(db, staff, id)
   var students = List<StudentResult>()
   for member in everyone {
@@ -97,18 +121,23 @@ fn gather(db: State, everyone: [Member], staff: Staff, id: Str) -> Results {
       email: member.name,
       status: sheet.status(),
       is_late: sheet.is_late(exercise.due),
-      newest: newest_of(sheet, tolerance),
+      newest: newest_of(sheet, tolerance, course),
     })
   }
 
-  Results { exercise: exercise.brief(id), tolerance: tolerance.label(), students }
+  Results {
+    exercise: exercise.brief(id),
+    tolerance: tolerance.label(),
+    has_course: course is not none,
+    students,
+  }
 }
 
 fn owes_sheets(member: Member) -> Bool {
   not member.disabled and not roles.is_instructor(member.role)
 }
 
-fn newest_of(sheet: Sheet, tolerance: Tolerance) -> Newest? {
+fn newest_of(sheet: Sheet, tolerance: Tolerance, course: Course?) -> Newest? {
   version = try sheet.versions.last()
   finding = suspects.examine(version.traverse, tolerance)
   Newest {
@@ -117,5 +146,6 @@ fn newest_of(sheet: Sheet, tolerance: Tolerance) -> Newest? {
     traverse: version.traverse,
     closes: finding.closes,
     suspects: finding.suspects,
+    comparison: course.map(measured => comparison.compare(version.traverse, measured).summary()),
   }
 }

@@ -1,6 +1,8 @@
 import test_tabs { css }
 import server/scenarios
+import ../share/course { meadow_course }
 import ./account { joined, signed_in }
+import ./comparison { at_the_limits, east_for_west, miscounted, over_the_limits, triangle }
 import ./exercises { Terms, meadow_terms, set_meadow }
 import ./main { play }
 import ./my_sheets { hand_in_as }
@@ -56,12 +58,47 @@ test "the table can be downloaded for a gradebook" {
     [file] = tab.downloads() else never
     expect file.name == "Meadow loop.csv" and file.body.starts_with("\u{feff}")
     expect file.text().replace(`"`, "").lines() == [
-      "Student,Email,Status,Late,Versions,Gap (m),Closure error (%),Finding",
-      "cy,cy@example.com,Awaiting review,No,1,20.00,10.0,Unexplained gap",
-      "bo,bo@example.com,Awaiting review,No,2,4.00,2.0,Closes",
-      "ann,ann@example.com,Returned,No,1,60.02,50.1,Suspect leg 2",
-      "di,di@example.com,Not handed in,No,,,,",
+      "Student,Email,Status,Late,Versions,Gap (m),Closure error (%),Finding,Course",
+      "cy,cy@example.com,Awaiting review,No,1,20.00,10.0,Unexplained gap,",
+      "bo,bo@example.com,Awaiting review,No,2,4.00,2.0,Closes,",
+      "ann,ann@example.com,Returned,No,1,60.02,50.1,Suspect leg 2,",
+      "di,di@example.com,Not handed in,No,,,,,",
     ]
+  })
+}
+
+test "the Course column compares each newest version, on the screen and in the spreadsheet" {
+  play(() => {
+    camp = Camp.with_course(east_for_west)
+    (bo, cy, di, _) = (joined("bo"), joined("cy"), joined("di"), joined("ed"))
+    hand_in_as(bo, camp.meadow, at_the_limits)
+    hand_in_as(cy, camp.meadow, at_the_limits)
+    hand_in_as(cy, camp.meadow, over_the_limits)
+    hand_in_as(di, camp.meadow, triangle)
+    tab = camp.ida.open_tab("/exercises/{camp.meadow}")
+    expect tab.texts(css("thead th"))[5..7] == ["Finding", "Course"]
+    expect tab.texts(css("tbody tr:first-child > *"))[5] == "Unexplained gap"
+    expected: List<Text> = ["Leg 3 off", "Matches", "Legs 1 and 3 off", "3 legs, not 4", ""]
+    expect tab.texts(css("tbody tr > :nth-child(7)")) == expected
+
+    tab.click("Download")
+    lines = tab.downloads()[0].text().lines().map(line => Text(line))
+    for at, cell in expected { expect lines[at + 1].ends_with(`,"` + cell + `"`) }
+  })
+}
+
+test "the Course column follows the course, and leaves the screen with it" {
+  play(() => {
+    camp = Camp(miscounted)
+    tab = camp.ida.open_tab("/exercises/{camp.meadow}")
+    headings = tab.texts(css("thead th"))
+    expect not headings.has("Course")
+    camp.set_course(meadow_course())
+    expect scenarios.becomes_true(15s, () => tab.is_visible("Leg 2 off"))
+    camp.set_course(Course { ..meadow_course(), distance_limit: 50.0 })
+    expect scenarios.becomes_true(15s, () => tab.is_visible("Matches"))
+    camp.set_course(none)
+    expect scenarios.becomes_true(15s, () => tab.texts(css("thead th")) == headings)
   })
 }
 

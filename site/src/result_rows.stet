@@ -2,6 +2,7 @@
 import csv
 import fields
 import ../../share/traverse { Meters, Percent }
+import ../../src/comparison { Summary }
 import ../../src/results { Newest, StudentResult }
 import ../../src/sheet { Status }
 import ./words
@@ -16,6 +17,7 @@ pub data ResultRow {
   gap: Meters?,
   error: Percent?,
   finding: Text,
+  course: Text,
   handed_in: Moment?,
 }
 
@@ -33,6 +35,7 @@ pub fn ResultRow.new(student: StudentResult) -> ResultRow {
     gap: newest?.traverse.gap(),
     error: newest?.traverse.gap_percent(),
     finding: if newest is some(version) { finding(version) } else { "" },
+    course: if newest?.comparison is some(summary) { against_course(summary) } else { "" },
     handed_in: newest?.handed_in,
   }
 }
@@ -46,8 +49,15 @@ fn finding(version: Newest) -> Text {
   }
 }
 
+fn against_course(summary: Summary) -> Text {
+  match summary {
+    :other_count(legs, course_legs) => "{legs} legs, not {course_legs}"
+    :off_legs(off) => if off.is_empty() { "Matches" } else { "{words.capitalized(words.legs(off))} off" }
+  }
+}
+
 const headings: List<Text> = [
-  "Student", "Email", "Status", "Late", "Versions", "Gap (m)", "Closure error (%)", "Finding",
+  "Student", "Email", "Status", "Late", "Versions", "Gap (m)", "Closure error (%)", "Finding", "Course",
 ]
 
 pub fn spreadsheet(rows: [ResultRow]) -> Text {
@@ -63,6 +73,7 @@ pub fn spreadsheet(rows: [ResultRow]) -> Text {
       row.gap.map(gap => "{gap}") else "",
       row.error.map(error => "{error}") else "",
       row.finding,
+      row.course,
     ])
   }
 

@@ -39,16 +39,18 @@ view ResultsScreen(id: Text) at "/exercises/{id}" in Shell {
 
 view ResultsTable(results: Results) {
   live statuses = Status.all.map(it => FilterOption { value: it.name, label: words.status(it) })
-  live columns = [
+  live all_columns = [
     data_table.column("name", "Student", also_shows: ["email"]),
     data_table.column("loop", "Loop", cell_class: "card-top", has_data: false),
     data_table.column("status", "Status", options: @statuses),
     data_table.column("gap", "Gap"),
     data_table.column("error", "Closure error"),
     data_table.column("finding", "Finding", cell_class: "wrap"),
+    data_table.column("course", "Course", cell_class: "wrap"),
     data_table.column("versions", "Versions"),
     data_table.column("handed_in", "Handed in"),
   ]
+  live columns = @all_columns.filter(column => column.field != "course" or results.has_course)
   live rows = results.students.map(student => ResultRow(student))
 
   // The sheet that has waited longest comes first.
@@ -90,6 +92,7 @@ view ResultCell(results: Results, row: ResultRow, field: Str) {
       "gap" => "{words.meters(version.traverse.gap())}"
       "error" => "{version.traverse.gap_percent()}%"
       "finding" => <span class={words.tone(version.closes, version.suspects)}>{row.finding}</span>
+      "course" => "{row.course}"
       "versions" => "{version.number}"
       else => <RelativeTime at={version.handed_in} is_past={true}/>
     }
