@@ -2,7 +2,7 @@ import calls { Edit, Seen }
 import server/access_test { Customer }
 import server/scenarios { Reply, TestClient, anonymous }
 import server/two_worlds
-import ../share/course { meadow_course }
+import ../share/course { meadow_course, measured }
 import ./account { joined, signed_in }
 import ./exercises { Terms, meadow_terms, set_meadow }
 import ./main { play }
@@ -12,7 +12,8 @@ import ./reviews { Camp }
 import ./sheet { mended, slipped }
 import ./suspects { meters, percent }
 import ./tolerance { Tolerance }
-import ./courses
+import ./comparison { east_for_west }
+import ./courses { changing_course }
 
 // This fails if a student can see or change what's another's, or use what's only for instructors.
 // It finds each export by itself.
@@ -27,7 +28,7 @@ test "each route keeps users apart" with scenarios {
 // This misses by 62 m in 122, and by about 2 m with its second leg reversed.
 const doubtful = "90/40 180/32 233.1/50"
 
-// Each of the next five plays a scene twice, changing only a secret, and fails if any route then
+// Each of the next six plays a scene twice, changing only a secret, and fails if any route then
 // sends an outsider something different.
 test "a student can't tell whether their sheet has a suspect" with scenarios {
   set_time_limit(5m)
@@ -84,6 +85,28 @@ fn set_tolerances(instructor: TestClient, ids: [Text], chosen: Tolerance) -> Rep
   replies = ids.map(id => instructor.post_call(Server.exercises.update(id, change)))
   expect replies.all(reply => reply.status() == 200)
   replies[0]
+}
+
+test "a student can't tell what the course is, or whether there is one" with scenarios {
+  set_time_limit(5m)
+  other = each(some(measured("0/80 70/40 150/50 200/60 295/55")), none)
+  two_worlds.run(play, worlds => {
+    ((ida, _), (ann, ann_id)) = (invited("ida", :instructor), invited("ann"))
+    meadow = set_meadow(ida)
+    (one_way, other_way) =
+      (changing_course(ida, meadow, meadow_course()), changing_course(ida, meadow, other))
+    _ = worlds.secretly_either(
+      owner: ida,
+      outsiders: [copy ann, anonymous()],
+      () => ida.post_call(one_way),
+      () => ida.post_call(other_way),
+    )
+    camp = Camp { ida, ann, ann_id, meadow }
+    hand_in_as(ann, meadow, east_for_west)
+    ida.send(camp.deciding(:returned([2])))
+    hand_in_as(ann, meadow, "0/80 90/40 143/50 240/81")
+    try_changing_course(ann, meadow)
+  })
 }
 
 test "a student can't tell what was decided about another's sheet" with scenarios {

@@ -1,11 +1,14 @@
-// Proves that nothing a student is sent depends on a tolerance, or on anyone else's sheet. Suspects
-// can't be found without a tolerance, so that hides them too. Nothing calls this code.
+// Proves that nothing a student is sent depends on a tolerance, a course or anyone else's sheet.
+// Suspects can't be found without a tolerance, nor off legs without a course, so that hides them
+// too. Nothing calls this code.
 import calls { CallError, Edit, Seen }
 import error
 import server/backend { Staff, Tx, User }
+import ../share/course { Course }
 import ../share/traverse { Traverse }
 import ./account
 import ./camp { Listing }
+import ./courses
 import ./exercise { Remarks }
 import ./exercises { Terms }
 import ./my_sheets { OwnSheet }
@@ -14,7 +17,8 @@ import ./sheet { Verdict }
 import ./state { State }
 import ./tolerance { Tolerance }
 
-// The two camps may differ in any tolerance, and in any sheet but this student's.
+// The two camps may differ in any tolerance, in any course or whether there is one, and in any sheet
+// but this student's.
 pub spec fn differ_only_in_secrets(one: State, other: State, student_id: Str) -> Bool {
   identical(one.names, other.names)
     and identical(one.exercises, other.exercises)
@@ -101,16 +105,17 @@ pub fn secrets_change_no_hand_in(
 
 // ## What an instructor saves
 
-// Every mutation that can read a tolerance, with the arguments that students may come to know.
+// Every mutation that can read a tolerance or a course, with the arguments that students may come to know.
 pub type Change =
   | add(Terms)
   | update(id: Text, terms: Terms)
   | delete(id: Text)
+  | change_course(exercise_id: Text)
   | decide(exercise_id: Text, student_id: Text, verdict: Verdict, comment: Remarks)
 
-// The rest of their arguments: the tolerance that the instructor typed, and what their screen
-// showed.
-pub data Secrets { typed: Tolerance, terms: Seen<Terms>, basis: Seen<Basis> }
+// The rest of their arguments: the tolerance that the instructor typed, the course that they typed
+// or none if they removed it, and what their screen showed.
+pub data Secrets { typed: Tolerance, typed_course: Course?, terms: Seen<Terms>, course: Seen<Course?>, basis: Seen<Basis> }
 
 fn Secrets.put_in(self, terms: Terms) -> Terms {
   Terms { ..terms, tolerance: @typed.amount, unit: @typed.unit }
@@ -123,6 +128,11 @@ fn Change.make(self, secrets: Secrets, staff: Staff, edit db: State, take tx: Tx
     :update(id, terms) =>
       _ = exercises.update(staff, edit db, id, Edit.of(secrets.terms.value, secrets.put_in(terms)))
     :delete(id) => exercises.delete(staff, edit db, id, secrets.terms)
+    :change_course(id) => if secrets.typed_course is some(typed) {
+      courses.set(staff, edit db, id, secrets.course, typed)
+    } else {
+      courses.remove(staff, edit db, id, secrets.course)
+    }
     :decide(exercise_id, student_id, verdict, comment) => reviews.decide(
       staff,
       edit db,

@@ -2,8 +2,10 @@
 import calls { Seen }
 import test_tabs { BrowserTab, css }
 import server/scenarios
+import ../share/course { meadow_course }
 import ../share/traverse { walked }
 import ./account { joined, signed_in }
+import ./comparison { east_for_west }
 import ./exercises { Terms, meadow_terms, set_meadow }
 import ./main { play }
 import ./my_sheets { hand_in_as }
@@ -86,5 +88,26 @@ test "a decision that was changed is still listed, but only the newest says whic
       == ["ann handed in version 1", "ida returned leg 1", "Admin returned leg 3"]
     expect tab.is_visible("Admin asks you to walk leg 3 again.")
     expect tab.texts(css(".plot .marked")) == ["3"]
+  })
+}
+
+test "a student's open page is sent nothing when a course is set or removed, and shows none" {
+  play(() => {
+    camp = Camp(east_for_west)
+    camp.ida.send(camp.deciding(:returned([2])))
+    hand_in_as(camp.ann, camp.meadow, "0/80 90/40 143/50 240/81")
+    tab = camp.ann.open_tab("/sheets/{camp.meadow}")
+    tab.click("Version 1")
+    expect figures(tab)[0] == "60.17 m toward 090°"
+    (shown, received) = (tab.screen(), tab.received_text())
+    for course in [some(meadow_course()), none, some(meadow_course())] {
+      camp.set_course(course)
+      scenarios.wait(3s)
+      expect tab.received_text() == received
+    }
+
+    tab.reload()
+    tab.click("Version 1")
+    expect tab.screen() == shown and tab.count(css(".course, .off")) == 0
   })
 }
