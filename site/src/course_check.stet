@@ -76,9 +76,13 @@ pub view CourseTable(found: Match, course: Course, children: view()) {
           if found.off_legs.has(row.position) { " " <OffBadge/> }
         }
         "bearing" => "{leg.measured.bearing}"
-        "turn" => <span class.over={leg.is_bearing_off}>"{signed(leg.bearing_difference.units)}°"</span>
+        "turn" => <span class.over={leg.is_bearing_off}>
+          "{signed(leg.bearing_difference.units)}°"
+        </span>
         "distance" => "{words.meters(leg.measured.distance)}"
-        else => <span class.over={leg.is_distance_off}>"{signed(leg.distance_difference.units)}%"</span>
+        else => <span class.over={leg.is_distance_off}>
+          "{signed(leg.distance_difference.units)}%"
+        </span>
       }
     }
   </data_table.Table>

@@ -98,7 +98,11 @@ view CourseForm(id: Str, saved: Course?) {
             type="button"
             class="ghost danger end"
             on.click={
-              if await dialog.confirm("Remove this course?", accept: "Remove", is_destructive: true) {
+              if await dialog.confirm(
+                "Remove this course?",
+                accept: "Remove",
+                is_destructive: true,
+              ) {
                 await Server.courses.remove(id, @decision.seen)
                 leave("The course has been removed.")
               }
@@ -145,8 +149,18 @@ view CourseFields(edit draft: Draft<CourseEntry>) {
     <p>"A student's leg is off if it differs from the course's by more than either of these."</p>
   </hgroup>
   <div class="field-pair even">
-    <Field label="Bearing limit (°)" inputmode="decimal" value={edit @draft.bearing_limit} required/>
-    <Field label="Distance limit (%)" inputmode="decimal" value={edit @draft.distance_limit} required/>
+    <Field
+      label="Bearing limit (°)"
+      inputmode="decimal"
+      value={edit @draft.bearing_limit}
+      required
+    />
+    <Field
+      label="Distance limit (%)"
+      inputmode="decimal"
+      value={edit @draft.distance_limit}
+      required
+    />
   </div>
 }
 

@@ -18,7 +18,11 @@ pub view FreeLegs(edit draft: Draft<Entry>) {
     }
   >
     view fields(at) {
-      <PacedLeg number={at + 1} leg={edit @draft.legs[at]} on.next={focus_after(at, @draft.legs.size)}/>
+      <PacedLeg
+        number={at + 1}
+        leg={edit @draft.legs[at]}
+        on.next={focus_after(at, @draft.legs.size)}
+      />
     }
   </LegList>
 }

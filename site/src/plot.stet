@@ -2,19 +2,40 @@
 import extra/zoomable { Zoomable }
 import ../../share/course { CourseLeg }
 import ../../share/traverse { Leg, Stride, Traverse }
-import ./plot_frame { Frame, Point, Station, beside, course_stations, height, is_clockwise, stations, width }
+import ./plot_frame {
+  Frame, Point, Station, beside, course_stations, height, is_clockwise, stations, width,
+}
 
 // `marked` has the positions of the legs to draw attention to. `alternative` is another way that
 // the walk may have gone, which is drawn dashed. `course` is drawn faintly underneath, and the
 // legs that are `off` it have their numbers boxed.
-pub view Plot(stride: Stride, legs: [Leg], marked: [Int] = [], alternative: [Leg] = [], course: [CourseLeg] = [], off: [Int] = []) {
-  <Paper walked={stations(stride, legs)} marked={marked} imagined={stations(stride, alternative)} measured={course_stations(course)} off={off}/>
+pub view Plot(
+  stride: Stride,
+  legs: [Leg],
+  marked: [Int] = [],
+  alternative: [Leg] = [],
+  course: [CourseLeg] = [],
+  off: [Int] = [],
+) {
+  <Paper
+    walked={stations(stride, legs)}
+    marked={marked}
+    imagined={stations(stride, alternative)}
+    measured={course_stations(course)}
+    off={off}
+  />
 }
 
 pub view CoursePlot(legs: [CourseLeg]) { <Paper walked={course_stations(legs)}/> }
 
 // Each path has the start, and then where each of its legs ends.
-view Paper(walked: [Station], marked: [Int] = [], imagined: [Station] = [], measured: [Station] = [], off: [Int] = []) {
+view Paper(
+  walked: [Station],
+  marked: [Int] = [],
+  imagined: [Station] = [],
+  measured: [Station] = [],
+  off: [Int] = [],
+) {
   live frame = Frame.around(walked + imagined + measured)
   live path = walked.map(station => @frame.point(station))
   live last = walked.size - 1
@@ -32,7 +53,13 @@ view Paper(walked: [Station], marked: [Int] = [], imagined: [Station] = [], meas
       <Line class="gap" from={@path[@last]} to={@frame.start}/>
       for at in 0..@last {
         <g class="leg" class.marked={marked.has(at)}>
-          <DrawnLeg number={at + 1} from={@path[at]} to={@path[at + 1]} outward={@outward} is_off={off.has(at)}/>
+          <DrawnLeg
+            number={at + 1}
+            from={@path[at]}
+            to={@path[at + 1]}
+            outward={@outward}
+            is_off={off.has(at)}
+          />
         </g>
       }
       <circle class="finish" cx={@path[@last].x} cy={@path[@last].y} r="5"/>
@@ -48,7 +75,12 @@ view Paper(walked: [Station], marked: [Int] = [], imagined: [Station] = [], meas
 }
 
 // Says what a plot's marks mean. `marked` and `alternative` are left out if they're empty.
-pub view Legend(marked: Str = "", alternative: Str = "", has_course: Bool = false, has_off: Bool = false) {
+pub view Legend(
+  marked: Str = "",
+  alternative: Str = "",
+  has_course: Bool = false,
+  has_off: Bool = false,
+) {
   <figcaption>
     <span class="key-start">"Start"</span>
     <span class="key-gap">"Gap"</span>
@@ -79,7 +111,9 @@ view DrawnLeg(number: Int, from: Point, to: Point, outward: F64, is_off: Bool) {
   <Line from={from} to={to}/>
   <path d="M6 0-5 5V-5Z" transform="translate({@middle.x} {@middle.y}) rotate({@heading})"/>
   <circle cx={to.x} cy={to.y} r="3"/>
-  if is_off { <rect x={@label.x - 11.0} y={@label.y - 11.0} width="22" height="22" rx="5"/> }
+  if is_off {
+    <rect x={@label.x - 11.0} y={@label.y - 11.0} width="22" height="22" rx="5"/>
+  }
   <text class.off={is_off} x={@label.x} y={@label.y}>"{number}"</text>
 }
 

@@ -52,12 +52,17 @@ fn finding(version: Newest) -> Text {
 fn against_course(summary: Summary) -> Text {
   match summary {
     :other_count(legs, course_legs) => "{legs} legs, not {course_legs}"
-    :off_legs(off) => if off.is_empty() { "Matches" } else { "{words.capitalized(words.legs(off))} off" }
+    :off_legs(off) => if off.is_empty() {
+      "Matches"
+    } else {
+      "{words.capitalized(words.legs(off))} off"
+    }
   }
 }
 
 const headings: List<Text> = [
-  "Student", "Email", "Status", "Late", "Versions", "Gap (m)", "Closure error (%)", "Finding", "Course",
+  "Student", "Email", "Status", "Late", "Versions", "Gap (m)", "Closure error (%)", "Finding",
+  "Course",
 ]
 
 pub fn spreadsheet(rows: [ResultRow]) -> Text {

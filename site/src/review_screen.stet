@@ -85,7 +85,9 @@ view ReviewedVersion(review: Review, at: Int) {
 
   fn tick_off_legs() {
     @newest_table.clear_selection()
-    for leg in @off { @newest_table.toggle_row(@newest_rows[leg].id, extend: false) }
+    for leg in @off {
+      @newest_table.toggle_row(@newest_rows[leg].id, extend: false)
+    }
   }
 
   <FindingNotice traverse={@traverse} finding={@finding} tolerance={review.basis.tolerance}/>
@@ -133,7 +135,9 @@ view ReviewedVersion(review: Review, at: Int) {
       if @matched is some(matched) and review.basis.course is some(course) {
         <CourseTable found={matched} course={course}>
           if @is_newest {
-            <button disabled={@off.is_empty()} on.click={tick_off_legs()}>"Tick the off legs"</button>
+            <button disabled={@off.is_empty()} on.click={tick_off_legs()}>
+              "Tick the off legs"
+            </button>
           }
         </CourseTable>
       }
@@ -159,7 +163,13 @@ view ReviewedVersion(review: Review, at: Int) {
   </div>
 }
 
-view LegsTable(table: data_table.table<LegRow>, finding: Finding, off: [Int], tried: Int?, on.try_leg: Int) {
+view LegsTable(
+  table: data_table.table<LegRow>,
+  finding: Finding,
+  off: [Int],
+  tried: Int?,
+  on.try_leg: Int,
+) {
   <data_table.Table table={table} label="Legs" class="legs reviewed" cards={false}>
     view cell(row, field) {
       if field == "reversed" {

@@ -35,7 +35,9 @@ pub view Gap(size: Meters, end: Offset) {
     <dt>"Gap"</dt>
     <dd>
       {words.meters(size)}
-      if size > 0.00 { " " <small class="toward">"toward {end.bearing_back()}"</small> }
+      if size > 0.00 {
+        " " <small class="toward">"toward {end.bearing_back()}"</small>
+      }
     </dd>
   </div>
 }
