@@ -121,17 +121,61 @@ pub fn compare(traverse: Traverse, course: Course) -> Comparison {
 
 // The course's length divided by the student's paces, to the nearest centimeter, halves up.
 fn stride_to_fit(traverse: Traverse, measured: Course) -> Meters {
+  spec walked = traverse.legs.sum(leg => leg.paces)
+  spec excess = result.units * walked - measured.legs.sum(leg => leg.distance.units)
+  claim -walked < 2 * excess <= walked
+
   paces = traverse.legs.sum(leg => leg.paces)
   Meters.units((2 * course.length(measured.legs).units + paces).floor_div(2 * paces))
 }
 
 fn off_positions(legs: [ComparedLeg]) -> List<Int> {
+  claim every at in result { 0 <= at < legs.size }
+  claim every at in 0..legs.size { result.has(at) == legs[at].is_off() }
+
   var off = List<Int>()
   for at, leg in legs {
     if leg.is_off() { off.push(at) }
   }
 
   off
+}
+
+// A leg that's written just as it was measured is never off, however strict the limits are.
+pub proof fn an_exact_leg_is_never_off(
+  leg: Leg,
+  stride: Stride,
+  measured: CourseLeg,
+  course: Course,
+) {
+  claim if leg.bearing.azimuth == measured.bearing.azimuth
+      and leg.paces * stride.units == measured.distance.units {
+    not compare_leg(leg, stride, measured, course).is_off()
+  }
+}
+
+// An instructor who loosens the limits never puts a leg off, nor changes how a loop is matched.
+pub proof fn looser_limits_put_no_leg_off(traverse: Traverse, strict: Course, loose: Course) {
+  require loose.legs == strict.legs
+  require loose.bearing_limit >= strict.bearing_limit
+    and loose.distance_limit >= strict.distance_limit
+  claim if compare(traverse, strict) is :matched(earlier)
+      and compare(traverse, loose) is :matched(later) {
+    later.route == earlier.route and every at in 0..traverse.legs.size {
+      if later.off_legs.has(at) { earlier.off_legs.has(at) }
+    }
+  }
+
+  if traverse.legs.size != strict.legs.size { return }
+  (one, other) = (matching.best_route(traverse, strict), matching.best_route(traverse, loose))
+  prove one.misfit(traverse, strict) == one.misfit(traverse, loose)
+  prove other.misfit(traverse, strict) == other.misfit(traverse, loose)
+  prove one == other
+  prove every at in 0..strict.legs.size {
+    if differs_too_much(traverse.legs[at], traverse.stride, one.leg(loose, at), loose) {
+      differs_too_much(traverse.legs[at], traverse.stride, one.leg(strict, at), strict)
+    }
+  }
 }
 
 // As much of a comparison as the class results need.

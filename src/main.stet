@@ -47,8 +47,14 @@ claim never uses access.tolerance_of except [
 ]
 
 // The same goes for a course.
-claim never uses access.course_of except [courses.one, courses.set,   courses.remove,
-  results.for_exercise, reviews.one, reviews.decide]
+claim never uses access.course_of except [
+  courses.one,
+  courses.set,
+  courses.remove,
+  results.for_exercise,
+  reviews.one,
+  reviews.decide,
+]
 
 fn main() {
   system.private_file_modes()  // so that this machine's other users can't read what it saves

@@ -74,13 +74,27 @@ pub fn best_route(traverse: Traverse, course: Course) -> Route {
 }
 
 fn best_going(direction: Direction, traverse: Traverse, course: Course) -> Route {
+  proved require traverse.legs.size == course.legs.size
+  claim result.direction == direction
+    and result.beats_starts_below(course.legs.size, traverse, course)
+
   var best = Route { start: 0, direction }
   var least = best.misfit(traverse, course)
   for start in 1..course.legs.size {
+    invariant best.direction == direction and least == best.misfit(traverse, course)
+    invariant best.beats_starts_below(start, traverse, course)
+
     route = Route { start, direction }
     misfit = route.misfit(traverse, course)
     if misfit < least { (best, least) = (route, misfit) }
   }
 
   best
+}
+
+spec fn Route.beats_starts_below(self, end: Int, traverse: Traverse, course: Course) -> Bool {
+  0 <= @start < end and every start in 0..end {
+    (own, rival) = (@misfit(traverse, course), Route { ..self, start }.misfit(traverse, course))
+    if start < @start { own < rival } else { own <= rival }
+  }
 }

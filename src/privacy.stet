@@ -17,8 +17,8 @@ import ./sheet { Verdict }
 import ./state { State }
 import ./tolerance { Tolerance }
 
-// The two camps may differ in any tolerance, in any course or whether there is one, and in any sheet
-// but this student's.
+// The two camps may differ in any tolerance, in any course or whether there is one, and in any
+// sheet but this student's.
 pub spec fn differ_only_in_secrets(one: State, other: State, student_id: Str) -> Bool {
   identical(one.names, other.names)
     and identical(one.exercises, other.exercises)
@@ -105,7 +105,8 @@ pub fn secrets_change_no_hand_in(
 
 // ## What an instructor saves
 
-// Every mutation that can read a tolerance or a course, with the arguments that students may come to know.
+// Every mutation that can read a tolerance or a course, with the arguments that students may come
+// to know.
 pub type Change =
   | add(Terms)
   | update(id: Text, terms: Terms)
@@ -115,7 +116,13 @@ pub type Change =
 
 // The rest of their arguments: the tolerance that the instructor typed, the course that they typed
 // or none if they removed it, and what their screen showed.
-pub data Secrets { typed: Tolerance, typed_course: Course?, terms: Seen<Terms>, course: Seen<Course?>, basis: Seen<Basis> }
+pub data Secrets {
+  typed: Tolerance,
+  typed_course: Course?,
+  terms: Seen<Terms>,
+  course: Seen<Course?>,
+  basis: Seen<Basis>,
+}
 
 fn Secrets.put_in(self, terms: Terms) -> Terms {
   Terms { ..terms, tolerance: @typed.amount, unit: @typed.unit }
