@@ -81,6 +81,7 @@ fn best_going(direction: Direction, traverse: Traverse, course: Course) -> Route
   var best = Route { start: 0, direction }
   var least = best.misfit(traverse, course)
   for start in 1..course.legs.size {
+    // Only a better fit replaces the best so far, so a tie stays with the lowest station.
     invariant best.direction == direction and least == best.misfit(traverse, course)
     invariant best.beats_starts_below(start, traverse, course)
 
