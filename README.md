@@ -1,12 +1,14 @@
 # Closing the Traverse
 
-A web app for a geology field camp. Students enter the bearings and paces of a loop that they've walked, and see its path and the gap where it should have closed. Instructors see which leg, if any, explains the gap by having been written backward. They then accept the sheet, or return particular legs to be walked again.
+A web app for a geology field camp. Students enter the bearings and paces of a loop that they've walked, and see its path and the gap where it should have closed. Instructors see which leg, if any, explains the gap by having been written backward. If they've entered the course as they measured it, they also see which legs are off it, and whether to check the declination or the stride. They then accept the sheet, or return particular legs to be walked again.
 
     ADMIN_EMAIL=you@example.com ADMIN_PASSWORD=… stet run --watch
 
-Open http://127.0.0.1:8081, sign in with those, and set an exercise. Students create their own accounts, with a code that's mailed to them, or printed if there are no mail settings. Under People, instructors invite and disable students, and admins make instructors. Admins can also demote or disable each other.
+Open http://127.0.0.1:8081, sign in with those, and set an exercise. Its Course button takes the measured legs. Students create their own accounts, with a code that's mailed to them, or printed if there are no mail settings. Under People, instructors invite and disable students, and admins make instructors. Admins can also demote or disable each other.
 
-NOTES.md has the rules and the open questions. `stet prove` and `stet test` check them, and the tests need Node 22.15 or later, and Chromium.
+**Where a student started, and which way they went, is a guess** from their bearings. A symmetrical course, such as one that goes out and back, or several slips can mislead it. The wrong legs may then be marked off, even on a faultless sheet, so look at the plot before you return any.
+
+NOTES.md has the rules. `stet prove` and `stet test` check them, and the tests need Node 22.15 or later, and Chromium.
 
 ## What's proved
 The proofs are about the server's own code, for calls that don't panic. They trust Stet's store and sign-in, and stop short of the network, the disk and the page.
@@ -15,16 +17,16 @@ The proofs are about the server's own code, for calls that don't panic. They tru
 - No version or decision is ever changed or removed.
 - Only its student adds a version to a sheet. After some of its legs are returned only those can change, and while it's accepted nothing can.
 - Only an instructor decides, in their own name, on the newest version of someone else's sheet. A return names at least one leg, and only legs that exist.
-- Only instructors change exercises and tolerances.
-- A sheet is owned by its student, and its exercise exists and is never deleted. Each exercise has one tolerance, which the instructors own.
+- Only instructors change exercises, tolerances and courses.
+- A sheet is owned by its student, and its exercise exists and is never deleted. Each exercise has one tolerance, which the instructors own. They own each course too, and none outlasts its exercise.
 
 Only the last of those is checked on data that another build saved. The server won't start on data that breaks it.
 
 **What's hidden.**
-- Apart from the rules, only three functions can open a saved sheet or tolerance. One opens the caller's own sheet, and the other two refuse anyone but an instructor.
-- Only six calls can read a tolerance, and each needs an instructor to do so. Only two can reverse a bearing, which are the review and the class results, and both refuse a student. On the page, only the review screen can. The compiler refuses any other, though it wouldn't notice code that turned a bearing by its own arithmetic.
-- When a student lists the exercises, opens their sheet, hands in a version or asks for their name, the reply or refusal is the same whatever the tolerances and everyone else's sheets are.
-- Setting, changing or deleting an exercise, or deciding on a sheet, never copies one of those secrets to where a student could read it. An instructor can still type it there.
+- Apart from the rules, only four functions can open a saved sheet, tolerance or course. One opens the caller's own sheet, and the other three refuse anyone but an instructor.
+- Only six calls can read a tolerance and six a course, and each needs an instructor to do so. Only two can reverse a bearing, which are the review and the class results, and both refuse a student. On the page, only the review screen can. The compiler refuses any other, though it wouldn't notice code that turned a bearing by its own arithmetic.
+- When a student lists the exercises, opens their sheet, hands in a version or asks for their name, the reply or refusal is the same whatever the tolerances and everyone else's sheets are, and whatever the courses are, or whether there are any.
+- Setting, changing or deleting an exercise or a course, or deciding on a sheet, never copies one of those secrets to where a student could read it. An instructor can still type it there.
 
 The last two cover just the calls that src/privacy.stet lists, which leaves out those for accounts. They say nothing of how long a reply takes, or of an open page noticing that something was saved.
 
@@ -36,29 +38,42 @@ The last two cover just the calls that src/privacy.stet lists, which leaves out 
 
 These take a loop's gap and length as given. Measuring those is only tested, against plain trigonometry and worked examples.
 
+**Courses.**
+- A leg is marked off exactly when its bearing or distance differs from its matched course leg by more than the limit. The differences that are sent have the right sign and rounding, and never contradict the marks.
+- A leg that has its matched course leg's own figures is never off. Loosening the limits puts no leg off, and doesn't change the match.
+- The match is the start and direction with the smallest total, and ties go to forward and then to the lowest station. Going backward reverses the legs' order and turns each bearing. Adding up a total, without its largest difference, is only tested.
+- A version is compared exactly when it has as many legs as the course.
+- The declination or the stride is questioned exactly when every leg is over that limit with the same sign. The stride that's given is the course's length divided by the paces, to the nearest centimeter, halves up.
+- A review compares each version, and the class results each student's newest, with that exercise's course as it was last set. The suspects and the versions that they show don't depend on it.
+- From an up-to-date screen, an instructor can always set or remove an exercise's course, and from any other they can't. It's saved just as it was sent, and changes no sheet, decision, tolerance or other course.
+
 **Sheets.**
 - The first screen is sent every exercise, each with how the person's own sheet for it stands.
 - A version or a decision is saved just as it was sent, and on no other sheet.
 - A student and their instructors are sent every version as it was kept, in order, each with all of its own decisions and no others.
 - A sheet is accepted exactly when its newest decision accepted it, and that's always of its newest version. It's returned until the return is answered, and any other sheet that's been handed in is waiting.
 - From an up-to-date screen, a student can always hand in a first version, or an answer to a return that changes only the returned legs. An instructor can always open someone else's sheet, and accept it or return any of its legs.
-- A version or a decision is refused if the sheet has changed since it was seen.
+- A version or a decision is refused if the sheet has changed since it was seen, and so is a decision if the course or its limits are no longer those that were seen.
 
 ## What's only tested
-- That the whole server, on every route, tells a student nothing about suspects, the tolerance or another's sheet. The tests change each secret, and compare all that a student is sent. They use waiting, returned and accepted sheets, and tolerances in both units.
+- That the whole server, on every route, tells a student nothing about suspects, the tolerance, the course or another's sheet. The tests change each secret, and compare all that a student is sent. They use waiting, returned and accepted sheets, tolerances in both units, and two courses and none.
+- That a student who asks for a course is refused in the same words whether or not there is one.
+- That a course is saved whole through crashes and disk faults, and that one with a bad figure is refused.
 - That a visitor sees nothing of the camp.
 - That a version or a decision is saved unchanged, and just once, through lost replies, crashes, disk faults and power cuts.
 - That the exercises are listed newest first, that the first screen's counts are right, and that the results are given every account and list no extra ones.
-- Reading bearings, lateness, refusing a decision after the tolerance has changed, people acting at once, and accounts.
+- Reading bearings, a gap's azimuth, a course's own gap, lateness, refusing a decision after the tolerance has changed, people acting at once, and accounts.
 - Everything on the page, including the plots and the spreadsheet.
 
 That only instructors set someone else's name isn't proved either, but is checked on every change.
 
 A student has their own figures, so nothing stops them from trying a reversal themselves. The app never tells them which to try, or whether it would pass.
 
+A course that's been typed and not yet saved stays in that browser's storage, even through a sign-out, so that it isn't lost. Save it before you lend the device to a student.
+
 ## Where things are
-- share/ has the bearings and the geometry, which the page and the server both use.
-- src/ is the server. Start with suspects.stet and sheet.stet. state.stet has the saved data and its rules, access.stet says who may see what, and privacy.stet proves that students learn no secret.
+- share/ has the bearings, the geometry and a course's type, which the page and the server both use.
+- src/ is the server. Start with suspects.stet and sheet.stet. matching.stet and comparison.stet check a version against a course. state.stet has the saved data and its rules, access.stet says who may see what, and privacy.stet proves that students learn no secret.
 - site/src/ is the page, which starts in app.stet.
 
 The page uses Stet's look, data_table, sortable, zoomable, tabs, dialog, toasts and icons. It leaves out these parts, which might seem to fit:
@@ -67,7 +82,7 @@ The page uses Stet's look, data_table, sortable, zoomable, tabs, dialog, toasts 
 - panes, for a plot beside its figures. They fill a fixed space, and these screens have to stack and scroll on a phone.
 
 ## Putting it online
-Stet's pages are experimental.
+Stet's pages are experimental. A build from before courses may refuse data that this one has saved, so back it up before you upgrade.
 
 For a hosting service, run `stet release --verify --target x86_64-linux-gnu` and then `stet deploy docker`, which adds a Dockerfile and out/backup. Ship everything in out/, and give it these settings. `stet doc DEPLOY BACKUPS` has the rest.
 - HOST=0.0.0.0 serves other machines, and PORT is 8080 by default. HOSTS lists the names that people call it by, separated by commas, such as notes.example.com or a router's nas.lan or nas.fritz.box. The server refuses any other, apart from an address or a local name such as localhost.
