@@ -49,6 +49,7 @@ test "a loop is compared from its own start, in its own direction" {
 test "bearings that are all off the same way point to the declination" {
   found = matched(turned)
   expect found.legs.map(leg => leg.bearing_difference) == [12.0, 12.0, 11.9, 11.7]
+  expect walked(turned).gap() == 0.44 and found.off_legs == [0, 1, 2, 3]
   expect found.suggests_declination and found.likely_stride is none
   expect matched("348/80 78/40 131/50 228/81").suggests_declination
 
