@@ -4,7 +4,7 @@ A web app for a geology field camp. Students enter the bearings and paces of a l
 
     ADMIN_EMAIL=you@example.com ADMIN_PASSWORD=… stet run --watch
 
-Open http://127.0.0.1:8081, sign in with those, and set an exercise. Its Course button takes the measured legs. Students create their own accounts, with a code that's mailed to them, or printed if there are no mail settings. Under People, instructors invite and disable students, and admins make instructors. Admins can also demote or disable each other.
+Open http://127.0.0.1:8081, sign in with those, and set an exercise. "Add a course" then takes its measured legs. Students create their own accounts, with a code that's mailed to them, or printed if there are no mail settings. Under People, instructors invite and disable students, and admins make instructors. Admins can also demote or disable each other.
 
 **Where a student started, and which way they went, is a guess** from their bearings. A symmetrical course, such as one that goes out and back, or several slips can mislead it. The wrong legs may then be marked off, even on a faultless sheet, so look at the plot before you return any.
 

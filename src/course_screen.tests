@@ -29,7 +29,7 @@ test "a course is drawn as it's typed, lasts through a reload, and is saved thou
     admin = signed_in("admin")
     id = set_meadow(admin)
     tab = admin.open_tab("/exercises/{id}")
-    tab.click("Course")
+    tab.click("Add a course")
     expect not tab.is_visible("Remove course") and tab.is_disabled("Remove leg 1")
     type_leg(tab, 1, "0", "82")
     type_leg(tab, 3, "180", "74.00")
@@ -63,7 +63,7 @@ test "a course is changed, and then removed" {
       distance_limit: 0.1,
     }
 
-    tab.click("Course")
+    tab.click("Edit the course")
     expect tab.value("Bearing limit (°)") == "45.0" and not tab.screen().contains("been saved.\n")
     tab.click("Remove course")
     tab.click("Remove")

@@ -22,7 +22,9 @@ view ResultsScreen(id: Text) at "/exercises/{id}" in Shell {
       <h1>{@results.exercise.title}</h1>
       <p>"{words.due(@results.exercise.due)} · Tolerance {@results.tolerance}"</p>
     </hgroup>
-    <a class="button" href="/exercises/{id}/course">"Course"</a>
+    <a class="button" href="/exercises/{id}/course">
+      if @results.has_course { "Edit the course" } else { "Add a course" }
+    </a>
     <a class="button" href="/exercises/{id}/edit">"Edit"</a>
   </header>
   <Instructions exercise={@results.exercise}/>
