@@ -30,6 +30,12 @@ Courses:
 14. A leg is marked off exactly when its bearing or distance differs from its matched course leg by more than the limit.
 15. Gaps, suspects and kept versions are the same whatever the course is.
 
+Downloads:
+
+16. A version's file has every leg of the version on show, with the bearing and paces that were handed in.
+17. Its last row is as far from the start as the gap says, apart from rounding.
+18. Downloading changes nothing.
+
 ## Other rules
 People:
 - One server is one camp, and its instructors share all of its exercises and sheets.
@@ -71,7 +77,17 @@ Courses:
 - A version with a different number of legs isn't compared. The review gives both counts, and doesn't draw the course.
 - A bearing difference is the student's minus the course's, from −179.9° to +180.0°. A distance difference is the student's minus the course's, as a percentage of the course's, shown rounded away from zero to a tenth. One that equals its limit is within it.
 - If every bearing is over the limit with the same sign, the review says to check the declination. If every distance is, it says to check the stride, and gives the course's length divided by the student's total paces, to the nearest centimeter, halves up. That's given even if it's no stride that a student could enter.
-- For each version, the review says where the student started and which way they went, shows each leg's course figures and differences, marks the off legs differently from suspects, and draws the course faintly from the same start.
+- For each version, the review says where the loop started and which way it went, shows each leg's course figures and differences, marks the off legs differently from suspects, and draws the course faintly from the same start.
 - On the newest version, one button ticks the off legs and unticks the rest. An instructor may accept a sheet that has off legs.
 - The results have a Course column for the newest version: "Matches", "Leg 2 off", "Legs 1 and 3 off", "Legs 1 to 4 off" or "3 legs, not 4". It's blank without a course or a sheet. It's always the spreadsheet's last, but the screen leaves it out without a course.
 - Comparisons follow the course as it is now, on old versions too. Changing it changes no decision, but a decision from a screen that showed a different course or limits is refused as out of date.
+
+A version's file:
+- "Download", on a student's sheet and on the review, saves the version on show as "Meadow loop - ann - version 1.csv". A sheet with no version has no button.
+- Like the results' spreadsheet, it's CSV with a byte-order mark and CR LF. It has a row for each leg, in order, under Leg, Bearing, Paces, Distance (m), East (m), North (m) and Remarks.
+- Bearing is the azimuth with one decimal, however it was written. Meters have two decimals, and zero is 0.00. No figure has a unit, a thousands separator or quotes.
+- East and North are where the leg ends, from the loop's start, and west and south are negative. Only the total is rounded, to the nearest centimeter, halves away from zero.
+- They come from the same sums as the gap, whose sines have six decimals, so that rule 17 holds. Before it's rounded, a figure can therefore differ from exact trigonometry by half a millimeter for each kilometer walked.
+- Remarks has whichever of "Suspect", "Off course" and "Returned" apply, in that order, joined by "; ". "Returned" goes by the last decision about that version, and the others follow the tolerance and the course as they are now.
+- The file from a student's own sheet never says "Suspect" or "Off course", because of rules 3 and 13.
+- The file is made from what the screen shows, so a screen that has lost its connection saves the remarks that it last heard of.
