@@ -30,8 +30,10 @@ test "east for west is marked off though it's no suspect, and the button ticks j
     tab = open_review(camp)
     expect figures(tab)[0] == "60.17 m toward 090°"
     expect finding(tab)[0] == "This loop doesn't close, and no single reversed bearing explains it."
-    expect notice(tab)
-      == ["Leg 3 is off the course.", "By its bearings, it started at station 1 and went forward."]
+    expect notice(tab) == [
+      "Leg 3 is off the course.",
+      "By its bearings, the loop started at station 1 and went forward.",
+    ]
     expect compared_rows(tab) == [
       "Leg 1|000°|0.0°|80.00 m|0.0%",
       "Leg 2|090°|0.0°|40.00 m|0.0%",
@@ -78,8 +80,10 @@ test "a loop that went backward is compared backward, and a leg can be off and a
     camp.ann.send(Server.my_sheets.hand_in(camp.meadow, Seen.of(1), walk, ""))
     tab = open_review(camp)
     expect figures(tab)[0] == "160.65 m toward 180°" and finding(tab)[0] == "Leg 2 is a suspect."
-    expect notice(tab)
-      == ["Leg 2 is off the course.", "By its bearings, it started at station 3 and went backward."]
+    expect notice(tab) == [
+      "Leg 2 is off the course.",
+      "By its bearings, the loop started at station 3 and went backward.",
+    ]
     expect compared_rows(tab) == [
       "Leg 1|270°|0.0°|40.00 m|0.0%",
       "Leg 2 Off course|180°|+180.0°|80.00 m|0.0%",
@@ -96,7 +100,7 @@ test "the course is drawn from the student's start, the way that they went, and 
     camp = Camp("180/41 90/20 0/41 270/20")
     camp.set_course(measured("0/82 90/41 180/82 270/41"))
     tab = open_review(camp)
-    expect notice(tab)[1] == "By its bearings, it started at station 2 and went backward."
+    expect notice(tab)[1] == "By its bearings, the loop started at station 2 and went backward."
     expect drawn(tab, ".gap + .leg line") == "178 56 178 220"
     expect drawn(tab, ".plot .course line:first-child") == "178 56 178 384"
     expect drawn(tab, ".plot .course line:nth-child(2)") == "178 384 342 384"

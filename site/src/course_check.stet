@@ -19,7 +19,7 @@ pub view CourseNotice(comparison: Comparison) {
         :matched(found) => {
           <p><strong>{headline(found.off_legs)}</strong></p>
           <p>
-            "By its bearings, it started at station {found.route.start + 1} and went {found.route.direction.name}."
+            "By its bearings, the loop started at station {found.route.start + 1} and went {found.route.direction.name}."
           </p>
           if found.suggests_declination {
             <p>"Every bearing is off the same way, so check the declination."</p>
