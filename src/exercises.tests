@@ -25,14 +25,14 @@ test "an instructor sets an exercise, changes it and deletes it" with scenarios,
     id = copy ann.send(Server.camp.exercises())[0].exercise.id
     expect admin.send(Server.exercises.terms(id)) == meadow_terms
 
-    tab.click("Edit")
+    tab.click("Edit the exercise")
     tab.type("Tolerance", "7.5")
     tab.type("Measured in", "meters")
     tab.click("Save")
     expect admin.send(Server.exercises.terms(id))
       == Terms { title: "Meadow loop", tolerance: 7.5, unit: :meters }
 
-    tab.click("Edit")
+    tab.click("Edit the exercise")
     tab.click("Delete exercise")
     tab.click("Delete")
     expect tab.is_visible("No exercises have been set yet.")

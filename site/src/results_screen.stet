@@ -25,7 +25,7 @@ view ResultsScreen(id: Text) at "/exercises/{id}" in Shell {
     <a class="button" href="/exercises/{id}/course">
       if @results.has_course { "Edit the course" } else { "Add a course" }
     </a>
-    <a class="button" href="/exercises/{id}/edit">"Edit"</a>
+    <a class="button" href="/exercises/{id}/edit">"Edit the exercise"</a>
   </header>
   <Instructions exercise={@results.exercise}/>
   <dl class="stats tally">
