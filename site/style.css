@@ -60,12 +60,13 @@ fieldset[name=code] { display: contents }
 .over { color: var(--off-course); font-weight: 700 }
 .tally { margin-block: 0.75rem }
 .legs :is(th, td) { white-space: normal }
-.legs :is(strong, button, .badge) { white-space: nowrap }
+.legs :is(strong, button, .badge, .distance) { white-space: nowrap }
 .legs button[aria-pressed=true] { outline: 2px dashed var(--alternative); outline-offset: -1px }
 
 /* A phone has no room for both of the last two columns, so the distance goes. */
 @media (max-width: 40rem) {
   .legs tr > * { padding-inline: 0.4rem }
+  .legs.compared tr > * { padding-inline: 0.25rem }
   .legs.reviewed tr > :nth-last-child(2) { display: none }
 }
 

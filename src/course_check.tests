@@ -170,3 +170,16 @@ test "the longest loop shows all of its comparisons, and all of its legs can be 
     expect tab.is_visible("Return 60 legs")
   })
 }
+
+test "on a phone, each course distance stays on one line" {
+  play(() => {
+    camp = Camp(east_for_west)
+    camp.set_course(measured("0/80 90/1 143.1/50 240.3/9999.99"))
+    tab = open_review(camp)
+    tab.resize(390, 800)
+    line = tab.bounding_boxes(css(".compared tbody span:not(.badge)"))[0].height
+    heights = tab.bounding_boxes(css(".compared .distance")).map(box => box.height)
+    expect heights == List.filled(4, line)
+    expect not tab.overflows_horizontally(css("html"))
+  })
+}

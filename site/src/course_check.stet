@@ -79,7 +79,7 @@ pub view CourseTable(found: Match, course: Course, children: view()) {
         "turn" => <span class.over={leg.is_bearing_off}>
           "{signed(leg.bearing_difference.units)}°"
         </span>
-        "distance" => "{words.meters(leg.measured.distance)}"
+        "distance" => <span class="distance">{words.meters(leg.measured.distance)}</span>
         else => <span class.over={leg.is_distance_off}>
           "{signed(leg.distance_difference.units)}%"
         </span>
