@@ -21,6 +21,9 @@ pub data Traverse { stride: Stride, legs: Legs }
 // A place or a move, in millionths of a pace.
 pub data Offset { east: Int = 0, north: Int = 0 }
 
+// A place on a map, from the loop's start. West and south are negative.
+pub data Position { east: Meters, north: Meters }
+
 pub const one_pace = 1_000_000
 
 pub type Sine = Int where -one_pace <= it <= one_pace
@@ -47,6 +50,28 @@ pub fn Traverse.length(self) -> Meters { @stride * @legs.sum(leg => leg.paces) }
 // Where the last leg ends, as seen from the start.
 pub fn Traverse.end(self) -> Offset {
   Offset { east: @legs.sum(leg => leg.east()), north: @legs.sum(leg => leg.north()) }
+}
+
+// Where each leg ends. Only the totals are rounded, so that errors don't pile up along the loop.
+pub fn Traverse.leg_ends(self) -> List<Position> {
+  var here = Offset {}, ends = List<Position>()
+  for leg in @legs {
+    here.east += leg.east()
+    here.north += leg.north()
+    ends.push(Position {
+      east: in_meters(here.east, @stride),
+      north: in_meters(here.north, @stride),
+    })
+  }
+
+  ends
+}
+
+// To the nearest centimeter, with halves away from zero.
+fn in_meters(millionths: Int, stride: Stride) -> Meters {
+  Meters.units(
+    millionths.mul_div(stride.units, one_pace, :half_up) else panic("no loop is that long")
+  )
 }
 
 pub fn Traverse.gap(self) -> Meters { @end().distance(@stride) }

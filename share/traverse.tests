@@ -65,3 +65,41 @@ test "walking that way for the gap's length leads back to the start" (traverse: 
   // Half a degree is 0.00873 of the way.
   expect (east + gap * radians.sin()).hypot(north + gap * radians.cos()) <= gap * 0.00873
 }
+
+fn ends(legs: Str, stride: Stride) -> List<Text> {
+  walked(legs, stride: stride).leg_ends().map(end => "{end.east} {end.north}")
+}
+
+test "half a centimeter is rounded away from zero, in every direction" {
+  expect ends("30/41 270/41 150/41", 0.75) == ["15.38 26.63", "-15.38 26.63", "0.00 0.00"]
+  expect ends("60/3 180/3 300/3", 0.75) == ["1.95 1.13", "1.95 -1.13", "0.00 0.00"]
+}
+
+test "legs that each round to nothing still add up, and zero has no sign" {
+  expect ends("359.8/1 359.8/1 359.8/1", 0.50) == ["0.00 0.50", "0.00 1.00", "-0.01 1.50"]
+}
+
+test "each leg ends where plain trigonometry says" (traverse: Traverse) {
+  found = traverse.leg_ends()
+  expect found.size == traverse.legs.size
+  var east = 0.0, north = 0.0, length = 0.0
+  for at, Leg { bearing, paces } in traverse.legs {
+    centimeters = F64(paces * traverse.stride.units)
+    radians = F64(bearing.azimuth) * 3.141592653589793 / 1_800.0
+    east += centimeters * radians.sin()
+    north += centimeters * radians.cos()
+    length += centimeters
+
+    // Half a centimeter is lost to rounding, and half a millionth of the way to the table of sines.
+    slack = 0.5 + length / 2_000_000.0
+    expect (F64(found[at].east.units) - east).abs() <= slack
+    expect (F64(found[at].north.units) - north).abs() <= slack
+  }
+}
+
+test "the last leg ends as far from the start as the gap says" (traverse: Traverse) {
+  Position { east, north } = traverse.leg_ends().last() else never
+
+  // Rounding moves the position by up to 0.71 cm, and the gap by up to 0.5.
+  expect (F64(east.units).hypot(F64(north.units)) - F64(traverse.gap().units)).abs() <= 1.21
+}
