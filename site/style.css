@@ -39,6 +39,7 @@ fieldset[name=code] { display: contents }
 
 .badges { display: inline-flex; flex-wrap: wrap; gap: 0.35rem }
 .remarks { max-width: 46rem; white-space: pre-line; overflow-wrap: anywhere }
+.version-bar > [role=tablist] { flex: auto; min-width: 0 }
 .logbook > li { align-items: start }
 .logbook blockquote { margin: 0.4rem 0 0; padding: 0; color: var(--foreground); font-style: italic }
 

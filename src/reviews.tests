@@ -48,7 +48,7 @@ pub fn Camp.deciding(self, verdict: Verdict, comment: Remarks = "") -> ExportCal
   Server.reviews.decide(@meadow, @ann_id, Seen.of(@review().basis), verdict, comment)
 }
 
-fn Camp.change_terms(self, terms: Terms) {
+pub fn Camp.change_terms(self, terms: Terms) {
   _ = @ida.send(Server.exercises.update(@meadow, Edit.of(meadow_terms, terms)))
 }
 

@@ -12,10 +12,21 @@ import ./layout { BackLink, Shell }
 import ./leg_rows { LegCell, LegRow }
 import ./plot { Legend, Plot }
 import ./sheet_parts { Closure, Logbook, StatusBadges, StrideLine, VersionTabs }
+import ./version_file
 import ./words
 
 view ReviewScreen(id: Text, student_id: Text) at "/exercises/{id}/sheets/{student_id}" in Shell {
   live review = await Server.reviews.one(id, student_id)
+
+  fn download(at: Int) {
+    version_file.download(
+      @review.exercise.title,
+      @review.student,
+      @review.history.versions[at],
+      suspects: @review.findings[at].suspects,
+      off: if @review.comparisons.get(at) is some(:matched(found)) { found.off_legs } else { [] },
+    )
+  }
 
   <title>"{@review.student}, {@review.exercise.title}"</title>
   <BackLink href="/exercises/{id}">{@review.exercise.title}</BackLink>
@@ -24,7 +35,7 @@ view ReviewScreen(id: Text, student_id: Text) at "/exercises/{id}/sheets/{studen
     <StatusBadges status={@review.history.status} is_late={@review.history.is_late}/>
     <NextWaiting exercise_id={id} other_than={student_id}/>
   </header>
-  <VersionTabs history={@review.history}>
+  <VersionTabs history={@review.history} on.download={download(value)}>
     view panel(at) { <ReviewedVersion review={@review} at={at}/> }
   </VersionTabs>
   <Logbook history={@review.history} student={@review.student}/>

@@ -1,5 +1,6 @@
 // The parts of a sheet that its student and the instructors both see.
 import avatar { Avatar }
+import icons { Icon }
 import locale
 import widgets/tabs
 import ../../share/traverse { Meters, Offset, Traverse }
@@ -54,21 +55,28 @@ pub view StrideLine(history: History, at: Int) {
   </p>
 }
 
-// Shows the newest version until another is chosen. `panel` is given a version's position.
-pub view VersionTabs(history: History, panel: view(Int)) {
+// Shows the newest version until another is chosen. `panel` and `on.download` are given the
+// position of the one on show.
+pub view VersionTabs(history: History, on.download: Int, panel: view(Int)) {
   var older: Int? = none
   live newest = history.versions.size - 1
+  live shown = @older else @newest
 
-  <tabs.Tabs
-    id="versions"
-    aria-label="Versions"
-    items={history.versions.map(version => version.number - 1)}
-    selected={@older else @newest}
-    on.select={@older = if value == @newest { none } else { value }}
-  >
-    view label(at) { "Version {at + 1}" }
-  </tabs.Tabs>
-  <tabs.Panel id="versions" class="stack">panel(@older else @newest)</tabs.Panel>
+  <div class="row version-bar">
+    <tabs.Tabs
+      id="versions"
+      aria-label="Versions"
+      items={history.versions.map(version => version.number - 1)}
+      selected={@shown}
+      on.select={@older = if value == @newest { none } else { value }}
+    >
+      view label(at) { "Version {at + 1}" }
+    </tabs.Tabs>
+    <button class="end" on.click={on.download(@shown)}>
+      <Icon name={icons.download}/>"Download"
+    </button>
+  </div>
+  <tabs.Panel id="versions" class="stack">panel(@shown)</tabs.Panel>
 }
 
 // The legs that the last decision about a version returned.

@@ -9,12 +9,17 @@ import ./layout { BackLink, Shell }
 import ./leg_rows { LegCell }
 import ./plot { Legend, Plot }
 import ./sheet_parts { Closure, Logbook, StatusBadges, StrideLine, VersionTabs, returned_legs }
+import ./version_file
 import ./words
 
 view SheetScreen(id: Text) at "/sheets/{id}" in Shell {
   live sheet = await Server.my_sheets.one(id)
   live name = await Server.account.my_name()
   live history = @sheet.history
+
+  fn download(at: Int) {
+    version_file.download(@sheet.exercise.title, @name, @history.versions[at])
+  }
 
   <title>{@sheet.exercise.title}</title>
   <BackLink href="/">"All exercises"</BackLink>
@@ -32,7 +37,7 @@ view SheetScreen(id: Text) at "/sheets/{id}" in Shell {
   if @history.versions.is_empty() {
     <p class="empty">"You haven't handed in this loop yet."</p>
   } else {
-    <VersionTabs history={@history}>
+    <VersionTabs history={@history} on.download={download(value)}>
       view panel(at) { <OwnVersion history={@history} at={at}/> }
     </VersionTabs>
     <Logbook history={@history} student={@name}/>

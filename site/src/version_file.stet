@@ -1,0 +1,58 @@
+// A spreadsheet of one version's legs, and where each of them ends.
+import browser
+import csv
+import ../../share/bearing { Degrees }
+import ../../src/history { ShownVersion }
+import ./sheet_parts { returned_legs }
+
+// A student's screen has no suspects or off legs to pass, so their file can't give any away.
+pub fn download(
+  title: Str,
+  student: Str,
+  version: ShownVersion,
+  suspects: [Int] = [],
+  off: [Int] = [],
+) {
+  text = spreadsheet(rows(version, suspects, off))
+  Files.download(File([text], "{title} - {student} - version {version.number}.csv"))
+}
+
+fn rows(version: ShownVersion, suspects: [Int], off: [Int]) -> List<List<Text>> {
+  (traverse, returned) = (version.traverse, returned_legs(version))
+  ends = traverse.leg_ends()
+  List.filled_by(traverse.legs.size, at => {
+    leg = traverse.legs[at]
+    [
+      "{at + 1}",
+      "{Degrees.units(leg.bearing.azimuth)}",
+      "{leg.paces}",
+      "{traverse.stride * leg.paces}",
+      "{ends[at].east}",
+      "{ends[at].north}",
+      remarks(suspects.has(at), off.has(at), returned.has(at)),
+    ]
+  })
+}
+
+fn remarks(is_suspect: Bool, is_off: Bool, is_returned: Bool) -> Text {
+  var found = List<Text>()
+  if is_suspect { found.push("Suspect") }
+  if is_off { found.push("Off course") }
+  if is_returned { found.push("Returned") }
+  found.join("; ")
+}
+
+const headings: List<Text> = [
+  "Leg", "Bearing", "Paces", "Distance (m)", "East (m)", "North (m)", "Remarks",
+]
+
+// No cell has words that someone typed, so none can be a formula. `for_people` would quote every
+// row that has a minus sign, and a spreadsheet may be set to read what's quoted as text.
+fn spreadsheet(cells: [List<Text>]) -> Text {
+  var writer = csv.Writer.for_programs(',')
+  writer.write_row(headings)
+  for row in cells { writer.write_row(row) }
+
+  // It has a byte-order mark, as the results' spreadsheet does.
+  "\u{feff}{writer.take_text()}"
+}
