@@ -54,6 +54,17 @@ pub fn Traverse.end(self) -> Offset {
 
 // Where each leg ends. Only the totals are rounded, so that errors don't pile up along the loop.
 pub fn Traverse.leg_ends(self) -> List<Position> {
+  claim result.size == @legs.size
+  claim every at in 0..@legs.size {
+    is_rounded(result[at].east, @legs[..at + 1].sum(leg => leg.east()), @stride)
+      and is_rounded(result[at].north, @legs[..at + 1].sum(leg => leg.north()), @stride)
+  }
+
+  // The last of them is the place that the gap is measured from.
+  claim result.last() is some(last)
+    and is_rounded(last.east, @end().east, @stride)
+    and is_rounded(last.north, @end().north, @stride)
+
   var here = Offset {}, ends = List<Position>()
   for leg in @legs {
     here.east += leg.east()
@@ -67,8 +78,15 @@ pub fn Traverse.leg_ends(self) -> List<Position> {
   ends
 }
 
-// To the nearest centimeter, with halves away from zero.
+// Whether it's so many millionths of a pace to the nearest centimeter, with halves away from zero.
+spec fn is_rounded(shown: Meters, millionths: Int, stride: Stride) -> Bool {
+  excess = shown.units * 1_000_000 - millionths * stride.units
+  if millionths >= 0 { -500_000 < excess <= 500_000 } else { -500_000 <= excess < 500_000 }
+}
+
 fn in_meters(millionths: Int, stride: Stride) -> Meters {
+  claim is_rounded(result, millionths, stride)
+
   Meters.units(
     millionths.mul_div(stride.units, one_pace, :half_up) else panic("no loop is that long")
   )

@@ -2,6 +2,7 @@
 import browser
 import csv
 import ../../share/bearing { Degrees }
+import ../../share/traverse { Meters }
 import ../../src/history { ShownVersion }
 import ./sheet_parts { returned_legs }
 
@@ -13,11 +14,29 @@ pub fn download(
   suspects: [Int] = [],
   off: [Int] = [],
 ) {
+  claim never uses Server
+
   text = spreadsheet(rows(version, suspects, off))
   Files.download(File([text], "{title} - {student} - version {version.number}.csv"))
 }
 
 fn rows(version: ShownVersion, suspects: [Int], off: [Int]) -> List<List<Text>> {
+  // Each leg has a row, in order, whose cells read back as the figures that were handed in.
+  claim result.size == version.traverse.legs.size
+  claim every at in 0..result.size {
+    leg = version.traverse.legs[at]
+    result[at].size == 7
+      and result[at][0].to_int() == at + 1
+      and Degrees.read(result[at][1])?.units == leg.bearing.azimuth
+      and result[at][2].to_int() == leg.paces
+      and Meters.read(result[at][3])?.units == leg.paces * version.traverse.stride.units
+  }
+
+  claim every at in 0..result.size {
+    end = version.traverse.leg_ends()[at]
+    Meters.read(result[at][4]) == end.east and Meters.read(result[at][5]) == end.north
+  }
+
   (traverse, returned) = (version.traverse, returned_legs(version))
   ends = traverse.leg_ends()
   List.filled_by(traverse.legs.size, at => {
