@@ -8,10 +8,12 @@ Open http://127.0.0.1:8081, sign in with those, and set an exercise. "Add a cour
 
 **Where a student started, and which way they went, is a guess** from their bearings. A symmetrical course, such as one that goes out and back, or several slips can mislead it. The wrong legs may then be marked off, even on a faultless sheet, so look at the plot before you return any.
 
+"Download", on a sheet or a review, saves the version on show as a spreadsheet of its legs and where each one ends. **An instructor's file names the suspects and the off legs,** and has the same name as the student's, which doesn't. So have students download their own.
+
 NOTES.md has the rules. `stet prove` and `stet test` check them, and the tests need Node 22.15 or later, and Chromium.
 
 ## What's proved
-The proofs are about the server's own code, for calls that don't panic. They trust Stet's store and sign-in, and stop short of the network, the disk and the page.
+The proofs are about the server's own code and the figures in a version's file, for calls that don't panic. They trust Stet's store and sign-in, and stop short of the network, the disk and the rest of the page.
 
 **What's saved.** These hold for every change that the server can make, and each change is checked against them too:
 - No version or decision is ever changed or removed.
@@ -55,6 +57,13 @@ These take a loop's gap and length as given. Measuring those is only tested, aga
 - From an up-to-date screen, a student can always hand in a first version, or an answer to a return that changes only the returned legs. An instructor can always open someone else's sheet, and accept it or return any of its legs.
 - A version or a decision is refused if the sheet has changed since it was seen, and so is a decision if the course or its limits are no longer those that were seen.
 
+**A version's file.**
+- It has a row for each leg, in order, whose cells read back as the bearing and paces that were handed in, and as the paces times the stride.
+- East and North are the totals of the legs so far, to the nearest centimeter, halves away from zero. The last row has the totals that the gap is measured from.
+- The code that makes and saves it never calls the server, or the compiler would refuse it.
+
+These take each leg's move to the east and the north as given, and end at the cells. The rest is only tested, as below.
+
 ## What's only tested
 - That the whole server, on every route, tells a student nothing about suspects, the tolerance, the course or another's sheet. The tests change each secret, and compare all that a student is sent. They use waiting, returned and accepted sheets, tolerances in both units, and two courses and none.
 - That a student who asks for a course is refused in the same words whether or not there is one.
@@ -63,7 +72,8 @@ These take a loop's gap and length as given. Measuring those is only tested, aga
 - That a version or a decision is saved unchanged, and just once, through lost replies, crashes, disk faults and power cuts.
 - That the exercises are listed newest first, that the first screen's counts are right, and that the results are given every account and list no extra ones.
 - Reading bearings, a gap's azimuth, a course's own gap, lateness, refusing a decision after the tolerance has changed, people acting at once, and accounts.
-- Everything on the page, including the plots and the spreadsheet.
+- That a version's file is of the version on show, its name, headings and remarks, and writing its cells as CSV. So too that its positions agree with plain trigonometry, that its last row is as far from the start as the gap says, and that pressing "Download" leaves the sheet as it was.
+- Everything else on the page, including the plots and the results' spreadsheet.
 
 That only instructors set someone else's name isn't proved either, but is checked on every change.
 
