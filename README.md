@@ -6,63 +6,63 @@ A web app for a geology field camp. Students enter the bearings and paces of a l
 
 Open http://127.0.0.1:8081, sign in with those, and set an exercise. "Add a course" then takes its measured legs. Students create their own accounts, with a code that's mailed to them, or printed if there are no mail settings. Under People, instructors invite and disable students, and admins make instructors. Admins can also demote or disable each other.
 
-**Where a student started, and which way they went, is a guess** from their bearings. A symmetrical course, such as one that goes out and back, or several slips can mislead it. The wrong legs may then be marked off, even on a faultless sheet, so look at the plot before you return any.
+**Where a student started, and which way they went, is a guess** from their bearings. Several slips can mislead it, and so can one reversed bearing on a rectangle or a thin triangle, or a course that goes out and back. The wrong legs may then be marked off, even on a faultless sheet, so look at the plot before you return any.
 
 "Download", on a sheet or a review, saves the version on show as a spreadsheet of its legs and where each one ends. **An instructor's file names the suspects and the off legs,** and has the same name as the student's, which doesn't. So have students download their own.
 
 NOTES.md has the rules. `stet prove` and `stet test` check them, and the tests need Node 22.15 or later, and Chromium.
 
 ## What's proved
-The proofs are about the server's own code and the figures in a version's file, for calls that don't panic. They trust Stet's store and sign-in, and stop short of the network, the disk and the rest of the page.
+The proofs cover what the server does with each call that doesn't crash, and the two parts of the page that are named below. They trust Stet's store and sign-in, and don't cover the network or the disk. That a form sends what was typed, and that a screen shows the answer, is only tested.
 
 **What's saved.** These hold for every change that the server can make, and each change is checked against them too:
 - No version or decision is ever changed or removed.
-- Only its student adds a version to a sheet. After some of its legs are returned only those can change, and while it's accepted nothing can.
+- Only its student adds a version to a sheet, and never while it's accepted. After a return, only the returned legs can change, unless every leg was returned.
 - Only an instructor decides, in their own name, on the newest version of someone else's sheet. A return names at least one leg, and only legs that exist.
 - Only instructors change exercises, tolerances and courses.
-- A sheet is owned by its student, and its exercise exists and is never deleted. Each exercise has one tolerance, which the instructors own. They own each course too, and none outlasts its exercise.
+- A sheet belongs to its student, and its exercise is never deleted. Every exercise has one tolerance. Tolerances and courses belong to the instructors, and are deleted with their exercise.
 
-Only the last of those is checked on data that another build saved. The server won't start on data that breaks it.
+On data that another build saved, only the last of those is checked. The server won't start if it's broken.
 
 **What's hidden.**
-- Apart from the rules, only four functions can open a saved sheet, tolerance or course. One opens the caller's own sheet, and the other three refuse anyone but an instructor.
-- Only six calls can read a tolerance and six a course, and each needs an instructor to do so. Only two can reverse a bearing, which are the review and the class results, and both refuse a student. On the page, only the review screen can. The compiler refuses any other, though it wouldn't notice code that turned a bearing by its own arithmetic.
-- When a student lists the exercises, opens their sheet, hands in a version or asks for their name, the reply or refusal is the same whatever the tolerances and everyone else's sheets are, and whatever the courses are, or whether there are any.
+- A student can open their own sheet, and only an instructor can open someone else's, a tolerance or a course.
+- When a student lists the exercises, opens their sheet, hands in a version or asks for their name, the answer doesn't depend on any tolerance, on anyone else's sheet, or on a course or whether there is one.
 - Setting, changing or deleting an exercise or a course, or deciding on a sheet, never copies one of those secrets to where a student could read it. An instructor can still type it there.
+- Only the review and the class results try a bearing reversed, and both refuse a student. On the page, only the review does. This covers the app's one function for reversing a bearing, and wouldn't notice code that did the sum itself.
 
-The last two cover just the calls that src/privacy.stet lists, which leaves out those for accounts. They say nothing of how long a reply takes, or of an open page noticing that something was saved.
+The second and third cover just the actions that they name, and not those for accounts. They don't cover how long an answer takes, or an open page noticing that something was saved.
 
 **Suspects.**
 - A leg is named as a suspect exactly when the gap is over the tolerance, and turning that bearing alone by 180° brings it within. The one that leaves the smallest gap comes first.
-- The allowed gap is the largest that would pass, and each "gap if reversed" is the gap with just that leg turned. Neither contradicts the verdict, and nor does a closure error, as it's rounded for the screen.
-- A review judges each version, and the class results each student's newest, by that exercise's tolerance as it was last set.
-- Of the accounts that they're given, the results leave out no student who isn't disabled, and nobody who has a sheet, but for the instructor who is asking.
+- The allowed gap is the largest that would pass, and each "gap if reversed" is the gap with just that leg turned. Neither of those, nor the rounded closure error, contradicts whether the loop is said to close.
+- A review judges each version, and the class results each student's newest, by that exercise's tolerance as it is now.
+- The results list every student who isn't disabled, and everyone who has a sheet, apart from the instructor who is asking. Fetching the accounts for that list, and putting the right name on a row, is only tested.
 
-These take a loop's gap and length as given. Measuring those is only tested, against plain trigonometry and worked examples.
+Measuring a loop's gap and length, on which these rest, is only tested, against plain trigonometry and worked examples.
 
 **Courses.**
-- A leg is marked off exactly when its bearing or distance differs from its matched course leg by more than the limit. The differences that are sent have the right sign and rounding, and never contradict the marks.
-- A leg that has its matched course leg's own figures is never off. Loosening the limits puts no leg off, and doesn't change the match.
-- The match is the start and direction with the smallest total, and ties go to forward and then to the lowest station. Going backward reverses the legs' order and turns each bearing. Adding up a total, without its largest difference, is only tested.
 - A version is compared exactly when it has as many legs as the course.
-- The declination or the stride is questioned exactly when every leg is over that limit with the same sign. The stride that's given is the course's length divided by the paces, to the nearest centimeter, halves up.
-- A review compares each version, and the class results each student's newest, with that exercise's course as it was last set. The suspects and the versions that they show don't depend on it.
-- From an up-to-date screen, an instructor can always set or remove an exercise's course, and from any other they can't. It's saved just as it was sent, and changes no sheet, decision, tolerance or other course.
+- It's matched to the start and direction that score best, and ties go to forward and then to the lowest station. Going backward reverses the legs' order and turns each bearing. The score, which adds up the bearing differences without the largest, is only tested. The match may not be the way that the student really went.
+- A leg is marked off exactly when its bearing or distance differs from its matched course leg by more than the limit. The differences have the right sign and rounding, and never contradict the marks.
+- A leg that has the same figures as its matched course leg is never off. Loosening the limits puts no more legs off, and doesn't change the match.
+- The review says to check the declination exactly when every bearing is over its limit the same way, and the stride exactly when every distance is. The stride that it suggests is the course's length divided by the paces, to the nearest centimeter, halves up.
+- A review compares each version, and the class results each student's newest, with that exercise's course as it is now. The suspects and the versions don't depend on the course.
+- An instructor can set or remove a course exactly when the saved one is still the one that they saw. It's saved just as it was sent, and changes no sheet, decision, tolerance or other course.
 
 **Sheets.**
 - The first screen is sent every exercise, each with how the person's own sheet for it stands.
 - A version or a decision is saved just as it was sent, and on no other sheet.
 - A student and their instructors are sent every version as it was kept, in order, each with all of its own decisions and no others.
 - A sheet is accepted exactly when its newest decision accepted it, and that's always of its newest version. It's returned until the return is answered, and any other sheet that's been handed in is waiting.
+- A version or a decision is refused if the sheet has changed since it was seen. So is a decision if the course or its limits have.
 - From an up-to-date screen, a student can always hand in a first version, or an answer to a return that changes only the returned legs. An instructor can always open someone else's sheet, and accept it or return any of its legs.
-- A version or a decision is refused if the sheet has changed since it was seen, and so is a decision if the course or its limits are no longer those that were seen.
 
 **A version's file.**
-- It has a row for each leg, in order, whose cells read back as the bearing and paces that were handed in, and as the paces times the stride.
-- East and North are the totals of the legs so far, to the nearest centimeter, halves away from zero. The last row has the totals that the gap is measured from.
-- The code that makes and saves it never calls the server, or the compiler would refuse it.
+- It has a row for each leg, in order, with the version's own bearing and paces, and the paces times the stride.
+- East and North add up the legs so far, and only the total is rounded, to the nearest centimeter, halves away from zero. The last row has the totals that the gap is measured from.
+- Making and saving the file never calls the server.
 
-These take each leg's move to the east and the north as given, and end at the cells. The rest is only tested, as below.
+How far each leg goes east and north is only tested. It uses sines to six decimals, so now and then a position is a centimeter from what a calculator gives, or more on a loop of over 20 km.
 
 ## What's only tested
 - That the whole server, on every route, tells a student nothing about suspects, the tolerance, the course or another's sheet. The tests change each secret, and compare all that a student is sent. They use waiting, returned and accepted sheets, tolerances in both units, and two courses and none.
@@ -70,9 +70,9 @@ These take each leg's move to the east and the north as given, and end at the ce
 - That a course is saved whole through crashes and disk faults, and that one with a bad figure is refused.
 - That a visitor sees nothing of the camp.
 - That a version or a decision is saved unchanged, and just once, through lost replies, crashes, disk faults and power cuts.
-- That the exercises are listed newest first, that the first screen's counts are right, and that the results are given every account and list no extra ones.
+- That the exercises are listed newest first, that the first screen's counts are right, and that the results list nobody extra.
 - Reading bearings, a gap's azimuth, a course's own gap, lateness, refusing a decision after the tolerance has changed, people acting at once, and accounts.
-- That a version's file is of the version on show, its name, headings and remarks, and writing its cells as CSV. So too that its positions agree with plain trigonometry, that its last row is as far from the start as the gap says, and that pressing "Download" leaves the sheet as it was.
+- That a version's file is of the version on show, its name, headings and remarks, and writing its cells as CSV. So too that its positions are close to plain trigonometry's, that its last row is as far from the start as the gap says, and that pressing "Download" leaves the sheet as it was.
 - Everything else on the page, including the plots and the results' spreadsheet.
 
 That only instructors set someone else's name isn't proved either, but is checked on every change.
