@@ -100,6 +100,11 @@ class Tab {
     return until(`"${text}"`, () => this.run(text => document.readyState == "complete" && document.body.innerText.includes(text), text))
   }
 
+  async set_offline(offline) {
+    await this.send("Network.enable")
+    await this.send("Network.emulateNetworkConditions", { offline, latency: 0, downloadThroughput: -1, uploadThroughput: -1 })
+  }
+
   async #focus(name) {
     await this.send("Page.bringToFront")
     await until(`"${name}"`, () => this.run(name => {
@@ -114,6 +119,16 @@ class Tab {
   async press(name) {
     await this.#focus(name)
     await this.run(() => document.activeElement.click())
+  }
+
+  // Waits for each link's screen, since the one before may have a link with the next one's name.
+  async follow(...links) {
+    for (const link of links) {
+      await this.#focus(link)
+      const target = await this.run(() => document.activeElement.href)
+      await this.press(link)
+      await until(target, () => this.run(target => location.href == target, target))
+    }
   }
 
   async type(name, text) {
