@@ -36,12 +36,17 @@ Downloads:
 17. Its last row is as far from the start as the gap says, apart from rounding.
 18. Downloading changes nothing.
 
+A shared browser:
+
+19. Once someone has signed out, or someone else has signed in at that browser, nothing of a course or of what they typed is left in its storage.
+
 ## Other rules
 People:
 - One server is one camp, and its instructors share all of its exercises and sheets.
 - Anyone who can reach the server may join, with any email address. They then read every exercise's instructions and due time, appear in the results, and can hand in sheets.
 - Whoever creates an account is a student. An admin is an instructor who also gives out roles.
 - A student who is made an instructor keeps their sheets, which only other instructors can review. They hand in no more. They may read and change those exercises' tolerances and courses, and no record of a change is shown.
+- "Sign out" asks first, and can be canceled, exactly when that browser holds an unsaved loop or course, from any screen or tab. That includes one that's only listed to copy, or whose save was never confirmed. "Sign in with it", after setting a password, signs out too and asks in the same way. Other unsaved typing is erased with no question.
 
 Figures:
 - A bearing is an azimuth, such as 047.5, or a quadrant bearing, such as N47.5E, to a tenth of a degree. It's shown in the notation that it was written in, and 360 is 000. Declination turns the whole loop and leaves its gap the same size, so the app doesn't ask for it.

@@ -10,6 +10,8 @@ Open http://127.0.0.1:8081, sign in with those, and set an exercise. "Add a cour
 
 "Download", on a sheet or a review, saves the version on show as a spreadsheet of its legs and where each one ends. **An instructor's file names the suspects and the off legs,** and has the same name as the student's, which doesn't. So have students download their own.
 
+**Signing out erases whatever was typed in that browser and not saved,** and so does someone else's signing in there. "Sign out" warns first if a loop or a course would be lost. Until then, typing lasts through a reload or a lost connection. It may also go once a session has run out, when the site is next opened or reloaded, so sign in again on the screen that's still open to keep it. Closing the browser erases nothing, so sign out before you lend the device.
+
 NOTES.md has the rules. `stet prove` and `stet test` check them, and the tests need Node 22.15 or later, and Chromium.
 
 ## What's proved
@@ -69,6 +71,7 @@ How far each leg goes east and north is only tested. It uses sines to six decima
 - That a student who asks for a course is refused in the same words whether or not there is one.
 - That a course is saved whole through crashes and disk faults, and that one with a bad figure is refused.
 - That a visitor sees nothing of the camp.
+- That signing out, or the next person's signing in, leaves nothing of a course or of anyone's typing in the site's storage, and when "Sign out" warns. test/shared_browser.mjs reads all that the site has stored in Chromium. It doesn't look at the browser's own files on the disk.
 - That a version or a decision is saved unchanged, and just once, through lost replies, crashes, disk faults and power cuts.
 - That the exercises are listed newest first, that the first screen's counts are right, and that the results list nobody extra.
 - Reading bearings, a gap's azimuth, a course's own gap, lateness, refusing a decision after the tolerance has changed, people acting at once, and accounts.
@@ -78,8 +81,6 @@ How far each leg goes east and north is only tested. It uses sines to six decima
 That only instructors set someone else's name isn't proved either, but is checked on every change.
 
 A student has their own figures, so nothing stops them from trying a reversal themselves. The app never tells them which to try, or whether it would pass.
-
-A course that's been typed and not yet saved stays in that browser's storage, even through a sign-out, so that it isn't lost. Save it before you lend the device to a student.
 
 ## Where things are
 - share/ has the bearings, the geometry and a course's type, which the page and the server both use.

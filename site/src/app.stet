@@ -19,8 +19,11 @@ import ./welcome { Welcome }
 // Only an instructor's review draws a bearing reversed, so no student's screen hints at a suspect.
 claim never uses Bearing.reversed except [review_screen.ReviewScreen]
 
-// The page's settings, which an ordinary app leaves as they are.
-const config = site.Config {}
+// Signing out erases what's been typed, so no screen does it without the warning.
+claim never uses Server.sign_out except [layout.sign_out]
+
+// Students borrow their instructors' laptops, and a draft of a course holds all of its figures.
+const config = site.Config { erase_unsent_at_sign_out: true }
 
 // This takes a screen's place if there's no such address, or if a query that the screen awaits is
 // refused.

@@ -22,6 +22,7 @@ pub view Layout(children: view()) {
 // Goes around the screens that need no account.
 pub view VisitorLayout(children: view()) in Layout {
   <main class="flow narrow">children()</main>
+  <dialog.ConfirmDialog/>
 }
 
 // Goes around the screens that need an account.
@@ -50,13 +51,28 @@ pub view Shell(children: view()) in Layout {
       </nav>
       <div class="row">
         <span class="muted wide-only">{@name}</span>
-        <button class="ghost small" on.click={Server.sign_out("/")}>"Sign out"</button>
+        <button class="ghost small" on.click={await sign_out()}>"Sign out"</button>
       </div>
     </header>
     <main class="flow">children() <drafts.UnsavedDrafts/></main>
   </div>
   <dialog.ConfirmDialog/>
   <toasts.ToastList/>
+}
+
+// Signing out erases every draft in this browser. Only a loop's form and a course's keep one.
+pub fn sign_out() {
+  if not drafts.all.is_empty() {
+    is_sure = await dialog.confirm(
+      "Your unsaved typing will be lost",
+      detail: "Signing out erases any loop or course that's been typed in this browser and not saved.",
+      accept: "Sign out anyway",
+      is_destructive: true,
+    )
+    if not is_sure { return }
+  }
+
+  Server.sign_out("/")
 }
 
 // An input and its label. If what's typed is refused, Stet puts the reason after the label, inside
