@@ -1,0 +1,48 @@
+// Each leg's figures can be read whole in a form, however narrow the screen is.
+import test_tabs { BrowserTab, css }
+import server/scenarios { becomes_true }
+import ../share/course { measured }
+import ./account { open_on_device }
+import ./courses { course_of }
+import ./main { play }
+import ./reviews { Camp }
+
+with scenarios, test_tabs
+
+// The widths at which a figure is cut short, or the page scrolls sideways.
+fn too_narrow(tab: BrowserTab, widths: [Int]) -> List<Int> {
+  widths.filter(width => {
+    tab.resize(width, 800)
+    tab.overflows_horizontally(css("html, form input"))
+  })
+}
+
+test "a phone shows each bearing's E or W in a correction, and after a return" {
+  play(() => {
+    camp = Camp("N53.5E/140 S36.5E/130 S53.5W/9999 N36.5W/130")
+    tab = open_on_device("ann", "/sheets/{camp.meadow}", has_touch: true)
+    tab.click("Correct it")
+    expect [1, 2, 3, 4].map(number => tab.value("Bearing of leg {number}"))
+      == ["N53.5°E", "S36.5°E", "S53.5°W", "N36.5°W"]
+    expect too_narrow(tab, [320, 360, 375]) == []
+
+    camp.ida.send(camp.deciding(:returned([2])))
+    expect becomes_true(15s, () => tab.is_disabled("Paces of leg 1"))
+    expect too_narrow(tab, [320, 360, 375]) == []
+  })
+}
+
+test "a phone shows a course's figures, and its legs can be added, moved and removed" {
+  play(() => {
+    camp = Camp()
+    camp.set_course(measured("143.1/80 N36.5W/9999.99 S53.5W/1234.56 240/81"))
+    tab = open_on_device("ida", "/exercises/{camp.meadow}/course", has_touch: true)
+    expect too_narrow(tab, [320]) == []
+
+    tab.tap("Add a leg")
+    tab.type("Bearing of leg 5", "5")
+    tab.type("Distance of leg 5", "5")
+    for step in ["Remove leg 1", "Move leg 3", "Move leg 1", "Save course"] { tab.tap(step) }
+    expect course_of(camp.ida, camp.meadow) == measured("240/81 N36.5W/9999.99 S53.5W/1234.56 5/5")
+  })
+}
