@@ -1,17 +1,23 @@
 // Each leg's figures can be read whole in a form, however narrow the screen is.
+import calls { Seen }
 import test_tabs { BrowserTab, css }
 import server/scenarios { becomes_true }
 import ../share/course { measured }
+import ../share/traverse { max_legs, walked }
 import ./account { open_on_device }
 import ./courses { course_of }
 import ./main { play }
+import ./my_sheets
 import ./reviews { Camp }
 
 with scenarios, test_tabs
 
+// Fields are at their narrowest on the smallest phone, and just after the layout has changed.
+const widths: List<Int> = List.filled_by(21, at => 320 + 8 * at) + [449, 560, 641, 769, 960, 1280]
+
 // The widths at which a figure is cut short, or the page scrolls sideways.
-fn too_narrow(tab: BrowserTab, widths: [Int]) -> List<Int> {
-  widths.filter(width => {
+fn too_narrow(tab: BrowserTab, tried: [Int]) -> List<Int> {
+  tried.filter(width => {
     tab.resize(width, 800)
     tab.overflows_horizontally(css("html, form input"))
   })
@@ -44,5 +50,31 @@ test "a phone shows a course's figures, and its legs can be added, moved and rem
     tab.type("Distance of leg 5", "5")
     for step in ["Remove leg 1", "Move leg 3", "Move leg 1", "Save course"] { tab.tap(step) }
     expect course_of(camp.ida, camp.meadow) == measured("240/81 N36.5W/9999.99 S53.5W/1234.56 5/5")
+  })
+}
+
+type Form = loop | returned_loop | course
+
+test "the widest figures are whole in each form, at any width, with a touch screen or without" {
+  set_time_limit(3m)
+  play(() => {
+    (camp, form, has_touch) = (Camp(), Form.all[each(0..Form.all.size)], each(true, false))
+
+    // Digits are all as wide as each other, and W is the widest letter.
+    longest = walked("N88.8W/9999 ".repeat(max_legs), stride: 3.00)
+    camp.ann.send(Server.my_sheets.hand_in(camp.meadow, Seen.of(1), longest, ""))
+    camp.set_course(measured("N88.8W/9999.99 ".repeat(max_legs)))
+    if form is :returned_loop { camp.ida.send(camp.deciding(:returned([0]))) }
+    tab = if form is :course {
+      open_on_device("ida", "/exercises/{camp.meadow}/course", has_touch)
+    } else {
+      open_on_device("ann", "/sheets/{camp.meadow}/hand-in", has_touch)
+    }
+
+    // A field keeps the spaces and commas that are typed in it.
+    tab.type("Bearing of leg 1", "N 88.8° W")
+    tab.type(css("#length-1"), if form is :course { "9,999.99" } else { "9,999" })
+    expect tab.count(css(".leg-fields")) == max_legs and tab.is_visible("Loop length")
+    expect too_narrow(tab, widths) == []
   })
 }
