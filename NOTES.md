@@ -40,6 +40,10 @@ A shared browser:
 
 19. Once someone has signed out, or someone else has signed in at that browser, nothing of a course or of what they typed is left in its storage.
 
+Narrow screens:
+
+20. From 320 px up, with a touch screen or without, each leg's figures can be read whole in a form, with no sideways scrolling.
+
 ## Other rules
 People:
 - One server is one camp, and its instructors share all of its exercises and sheets.

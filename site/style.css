@@ -18,6 +18,7 @@
 
 .back { display: inline-flex; align-items: center; gap: 0.35rem; text-decoration: none }
 .short-form { max-width: 34rem }
+h1, .back, .alert { overflow-wrap: anywhere } /* A title or a name may have a word that's wider than a phone. */
 
 .welcome { display: grid; gap: 2rem; max-width: 60rem; margin-inline: auto; padding: 8vh 1rem 2rem }
 .welcome h1 { font-size: clamp(2rem, 5vw, 3rem) }
@@ -81,6 +82,16 @@ form > footer { align-items: center }
 .leg-headings + .leg-list { margin-top: -0.75rem }
 .leg-headings.movable { padding-inline: 41px 49px } /* for a row's handle and its button */
 .leg-headings > :first-child { grid-column: 2 }
+
+/* Between its handle and its button, a phone's row only has room for the figures, so the leg's name goes above them. */
+@media (max-width: 28rem) {
+  .leg-fields input { padding-inline: 0.4em }
+  .leg-list > .sortable-row { gap: 0; padding-inline: 0 }
+  .sortable-row > .leg-fields, .leg-headings.movable { grid-template-columns: 1fr 1fr; gap: 0 0.375rem }
+  .sortable-row > .leg-fields > strong { grid-column: 1 / -1; font-size: 0.875rem }
+  .leg-headings.movable { padding-inline: 33px calc(var(--control-height) + 1px) }
+  .leg-headings.movable > :first-child { grid-column: 1 }
+}
 
 .blank-paper {
   display: grid;

@@ -6,6 +6,7 @@ import ../share/course { measured }
 import ../share/traverse { max_legs, walked }
 import ./account { open_on_device }
 import ./courses { course_of }
+import ./exercises { Terms, meadow_terms }
 import ./main { play }
 import ./my_sheets
 import ./reviews { Camp }
@@ -64,6 +65,7 @@ test "the widest figures are whole in each form, at any width, with a touch scre
     longest = walked("N88.8W/9999 ".repeat(max_legs), stride: 3.00)
     camp.ann.send(Server.my_sheets.hand_in(camp.meadow, Seen.of(1), longest, ""))
     camp.set_course(measured("N88.8W/9999.99 ".repeat(max_legs)))
+    camp.change_terms(Terms { ..meadow_terms, title: "W".repeat(80) })
     if form is :returned_loop { camp.ida.send(camp.deciding(:returned([0]))) }
     tab = if form is :course {
       open_on_device("ida", "/exercises/{camp.meadow}/course", has_touch)
