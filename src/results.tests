@@ -1,5 +1,7 @@
+import calls { Edit }
 import test_tabs { css }
-import server/scenarios
+import time
+import server/scenarios { TestClient, wait }
 import ../share/course { meadow_course }
 import ./account { joined, signed_in }
 import ./comparison { at_the_limits, east_for_west, miscounted, over_the_limits, triangle }
@@ -111,6 +113,41 @@ test "a late sheet is marked in the table, the spreadsheet and its student's lis
     tab.click("Download")
     expect tab.is_visible("Late") and tab.downloads()[0].text().contains("Yes")
     expect ann.open_tab("/").is_visible("Late")
+  })
+}
+
+// A time on the day that a scene starts.
+fn today_at(clock: Str) -> Moment { time.parse("2027-03-01T{clock}Z") else panic("not a time") }
+
+fn hand_in_at(clock: Str, student: TestClient, exercise_id: Str) {
+  wait(today_at(clock) - Clock.now())
+  hand_in_as(student, exercise_id, mended)
+}
+
+test "a sheet is on time until its due minute has ended, on every screen and in the spreadsheet" {
+  play(() => {
+    (ida, terms) = (signed_in("admin"), Terms { ..meadow_terms, due: today_at("09:05:00") })
+    id = ida.send(Server.exercises.add(terms))
+    students = ["ann", "bo", "cy"].map(name => invited(name))
+    for at, clock in ["09:05:00", "09:05:59", "09:06:00"] { hand_in_at(clock, students[at].0, id) }
+    (due, late) = each(
+      ("09:05:00", [false, false, true]),
+      ("09:04:00", [true, true, true]),
+      ("09:06:00", [false, false, false]),
+    )
+    _ = ida.send(Server.exercises.update(id, Edit.of(terms, Terms { ..terms, due: today_at(due) })))
+
+    results = ida.open_tab("/exercises/{id}")
+    results.click("Download")
+    lines = results.downloads()[0].text().replace(`"`, "").lines().map(line => Text(line))
+    for at, (student, student_id) in students {
+      expect lines[at + 1].split(',').list()[3] == if late[at] { "Yes" } else { "No" }
+      expect results.has_text(css("tbody tr:nth-child({at + 1})"), "Late") == late[at]
+      expect ida.open_tab("/exercises/{id}/sheets/{student_id}").is_visible("Late") == late[at]
+      for path in ["/", "/sheets/{id}"] {
+        expect student.open_tab(path).is_visible("Late") == late[at]
+      }
+    }
   })
 }
 
