@@ -47,9 +47,24 @@ pub fn Sheet.status(self) -> Status {
 // This goes up with every change, so it tells whether a screen is out of date.
 pub fn Sheet.revision(self) -> Int { @versions.size + @decisions.size }
 
+// Screens show times to the minute, and students use the last one.
 pub fn Sheet.is_late(self, due: Moment?) -> Bool {
+  claim result
+    == (due is some(deadline)
+      and @versions.first() is some(first)
+      and minute_of(first.handed_in) > minute_of(deadline))
+
+  // A form sets a due time on the minute. All of that minute is in time, and nothing after it is.
+  claim if due is some(deadline) and @versions.first() is some(first) {
+    (if first.handed_in <= deadline { not result })
+      and (if first.handed_in - deadline >= 1m { result })
+      and if deadline.micros() % 60_000_000 == 0 and first.handed_in - deadline < 1m { not result }
+  }
+
   due is some(deadline) and @versions.first() is some(first) and first.handed_in > deadline
 }
+
+spec fn minute_of(time: Moment) -> Int { time.micros().floor_div(60_000_000) }
 
 // Nobody is made late by answering a return, and nobody stops being late by handing in again.
 pub proof fn lateness_is_settled_by_the_first_version(earlier: Sheet, later: Sheet, due: Moment?) {
