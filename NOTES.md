@@ -36,13 +36,17 @@ Downloads:
 17. Its last row is as far from the start as the gap says, apart from rounding.
 18. Downloading changes nothing.
 
+Lateness:
+
+19. A sheet is late exactly when its first version came in a later minute than the one that it's due in.
+
 A shared browser:
 
-19. Once someone has signed out, or someone else has signed in at that browser, nothing of a course or of what they typed is left in its storage.
+20. Once someone has signed out, or someone else has signed in at that browser, nothing of a course or of what they typed is left in its storage.
 
 Narrow screens:
 
-20. From 320 px up, with a touch screen or without, each leg's figures can be read whole in a form, with no sideways scrolling.
+21. From 320 px up, with a touch screen or without, each leg's figures can be read whole in a form, with no sideways scrolling.
 
 ## Other rules
 People:
@@ -73,7 +77,7 @@ Sheets:
 - A version or a decision that's sent from an out-of-date screen is refused, and the person is shown what has changed.
 - If a newer version comes while a student is typing, their form starts over from it, and what they had typed is listed for them to copy.
 - A newer version also clears the legs that an instructor has ticked. Their comment stays.
-- A sheet is late if its first version came after the exercise's due time, as that is now. It's still taken. A placeholder that came on time counts as on time, however late it's replaced, and the history shows both times.
+- Lateness goes by the exercise's due time as that is now, and a late sheet is still taken. A placeholder that came on time counts as on time, however late it's replaced, and the history shows both times.
 - An exercise's results list every student who isn't disabled, and anyone else who handed in a sheet.
 
 Courses:

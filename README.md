@@ -56,6 +56,7 @@ Measuring a loop's gap and length, on which these rest, is only tested, against 
 - A version or a decision is saved just as it was sent, and on no other sheet.
 - A student and their instructors are sent every version as it was kept, in order, each with all of its own decisions and no others.
 - A sheet is accepted exactly when its newest decision accepted it, and that's always of its newest version. It's returned until the return is answered, and any other sheet that's been handed in is waiting.
+- A sheet is late exactly when its first version came in a later minute than the one that it's due in. That's what the first screen, the sheet, the review and the results are sent.
 - A version or a decision is refused if the sheet has changed since it was seen. So is a decision if the course or its limits have.
 - From an up-to-date screen, a student can always hand in a first version, or an answer to a return that changes only the returned legs. An instructor can always open someone else's sheet, and accept it or return any of its legs.
 
@@ -74,7 +75,7 @@ How far each leg goes east and north is only tested. It uses sines to six decima
 - That signing out, or the next person's signing in, leaves nothing of a course or of anyone's typing in the site's storage, and when "Sign out" warns. test/shared_browser.mjs reads all that the site has stored in Chromium. It doesn't look at the browser's own files on the disk.
 - That a version or a decision is saved unchanged, and just once, through lost replies, crashes, disk faults and power cuts.
 - That the exercises are listed newest first, that the first screen's counts are right, and that the results list nobody extra.
-- Reading bearings, a gap's azimuth, a course's own gap, lateness, refusing a decision after the tolerance has changed, people acting at once, and accounts.
+- Reading bearings, a gap's azimuth, a course's own gap, refusing a decision after the tolerance has changed, people acting at once, and accounts.
 - That a version's file is of the version on show, its name, headings and remarks, and writing its cells as CSV. So too that its positions are close to plain trigonometry's, that its last row is as far from the start as the gap says, and that pressing "Download" leaves the sheet as it was.
 - Everything else on the page, including the plots and the results' spreadsheet.
 

@@ -61,7 +61,9 @@ pub fn Sheet.is_late(self, due: Moment?) -> Bool {
       and if deadline.micros() % 60_000_000 == 0 and first.handed_in - deadline < 1m { not result }
   }
 
-  due is some(deadline) and @versions.first() is some(first) and first.handed_in > deadline
+  due is some(deadline)
+    and @versions.first() is some(first)
+    and first.handed_in.round_down(1m) > deadline.round_down(1m)
 }
 
 spec fn minute_of(time: Moment) -> Int { time.micros().floor_div(60_000_000) }
