@@ -1,5 +1,5 @@
-import calls { Edit }
-import test_tabs { css }
+import calls { Edit, Seen }
+import test_tabs { BrowserTab, css }
 import time
 import server/scenarios { TestClient, wait }
 import ../share/course { meadow_course }
@@ -148,6 +148,32 @@ test "a sheet is on time until its due minute has ended, on every screen and in 
         expect student.open_tab(path).is_visible("Late") == late[at]
       }
     }
+  })
+}
+
+// The students whom the table lists after a search, in alphabetical order.
+fn found_by(search: Str, tab: BrowserTab) -> List<Text> {
+  tab.type("Search", search)
+  tab.texts(css(".student")).sorted()
+}
+
+test "a search for Late finds the late sheets, and whoever has it in their name" {
+  play(() => {
+    ida = signed_in("admin")
+    id = ida.send(Server.exercises.add(Terms { ..meadow_terms, due: today_at("09:05:00") }))
+    [ann, slater, bo, cy, di, _] =
+      ["ann", "slater", "bo", "cy", "di", "ed"].map(name => invited(name)) else never
+    for (student, _) in [ann, slater] { hand_in_at("09:02:00", student, id) }
+    for (student, _) in [bo, cy, di] { hand_in_at("09:10:00", student, id) }
+    basis = copy ida.send(Server.reviews.one(id, di.1)).basis
+    ida.send(Server.reviews.decide(id, di.1, Seen.of(basis), :accepted, ""))
+
+    tab = ida.open_tab("/exercises/{id}")
+    for search in ["Late", "late", "LATE"] {
+      expect found_by(search, tab) == ["bo", "cy", "di", "slater"]
+    }
+
+    expect found_by("Awaiting", tab) == ["ann", "bo", "cy", "slater"]
   })
 }
 
