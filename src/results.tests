@@ -11,7 +11,7 @@ import ./my_sheets { hand_in_as }
 import ./people { invited }
 import ./reviews { Camp }
 import ./sheet { mended, slipped }
-import ./sheet_screen { drawn }
+import ./sheet_screen { drawn, table_row }
 
 with scenarios, test_tabs
 
@@ -151,6 +151,11 @@ test "a sheet is on time until its due minute has ended, on every screen and in 
   })
 }
 
+fn accept(instructor: TestClient, exercise_id: Str, student_id: Str) {
+  basis = copy instructor.send(Server.reviews.one(exercise_id, student_id)).basis
+  instructor.send(Server.reviews.decide(exercise_id, student_id, Seen.of(basis), :accepted, ""))
+}
+
 // The students whom the table lists after a search, in alphabetical order.
 fn found_by(search: Str, tab: BrowserTab) -> List<Text> {
   tab.type("Search", search)
@@ -165,8 +170,7 @@ test "a search for Late finds the late sheets, and whoever has it in their name"
       ["ann", "slater", "bo", "cy", "di", "ed"].map(name => invited(name)) else never
     for (student, _) in [ann, slater] { hand_in_at("09:02:00", student, id) }
     for (student, _) in [bo, cy, di] { hand_in_at("09:10:00", student, id) }
-    basis = copy ida.send(Server.reviews.one(id, di.1)).basis
-    ida.send(Server.reviews.decide(id, di.1, Seen.of(basis), :accepted, ""))
+    accept(ida, id, di.1)
 
     tab = ida.open_tab("/exercises/{id}")
     for search in ["Late", "late", "LATE"] {
@@ -174,6 +178,36 @@ test "a search for Late finds the late sheets, and whoever has it in their name"
     }
 
     expect found_by("Awaiting", tab) == ["ann", "bo", "cy", "slater"]
+  })
+}
+
+test "each word that a row shows finds just the rows that show it" {
+  play(() => {
+    camp = busy_camp()
+    camp.set_course(meadow_course())
+    wait(1h)
+    camp.change_terms(Terms { ..meadow_terms, due: Clock.now() - 5m })
+    (ed, ed_id) = invited("ed")
+    hand_in_as(ed, camp.meadow, at_the_limits)
+    accept(camp.ida, camp.meadow, ed_id)
+
+    // These are the columns of words, which are Student, Status, Finding and Course.
+    tab = camp.ida.open_tab("/exercises/{camp.meadow}")
+    rows = List.filled_by(5, at => {
+      cells = table_row(tab, at + 1)
+      [0, 2, 5, 6].map(column => cells[column].lower_ascii()).join(" ")
+    })
+
+    names = tab.texts(css(".student"))
+    words = Set.of(rows.join(" ").words().list().map(word => Text(word)))
+    expect ["late", "awaiting", "returned", "accepted", "suspect", "matches"].all(
+      it => words.has(it)
+    )
+    for word in words {
+      if word[0].is_digit() { continue }
+      showing = List.filled_by(5, at => at).filter(at => rows[at].contains(word))
+      expect (word, found_by(word, tab)) == (word, showing.map(at => names[at]).sorted())
+    }
   })
 }
 
