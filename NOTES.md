@@ -78,7 +78,7 @@ Sheets:
 - If a newer version comes while a student is typing, their form starts over from it, and what they had typed is listed for them to copy.
 - A newer version also clears the legs that an instructor has ticked. Their comment stays.
 - Lateness goes by the exercise's due time as that is now, and a late sheet is still taken. A placeholder that came on time counts as on time, however late it's replaced, and the history shows both times.
-- An exercise's results list every student who isn't disabled, and anyone else who handed in a sheet.
+- An exercise's results list every student who isn't disabled, and anyone else who handed in a sheet. Their search finds any word that a row shows under Student, Status, Finding or Course, including "Late", in capitals or not.
 
 Courses:
 - An instructor may give an exercise a course, change it or remove it at any time. An exercise begins with none, and deleting one deletes its course.

@@ -13,6 +13,7 @@ pub data ResultRow {
   email: Text,
   status: Status,
   is_late: Bool,
+  lateness: Text,  // The badge's word, since the table's search doesn't read a Bool.
   versions: Int?,
   gap: Meters?,
   error: Percent?,
@@ -31,6 +32,7 @@ pub fn ResultRow.new(student: StudentResult) -> ResultRow {
     email,
     status,
     is_late,
+    lateness: if is_late { words.late } else { "" },
     versions: newest?.number,
     gap: newest?.traverse.gap(),
     error: newest?.traverse.gap_percent(),

@@ -44,7 +44,7 @@ view ResultsTable(results: Results) {
   live all_columns = [
     data_table.column("name", "Student", also_shows: ["email"]),
     data_table.column("loop", "Loop", cell_class: "card-top", has_data: false),
-    data_table.column("status", "Status", options: @statuses),
+    data_table.column("status", "Status", options: @statuses, also_shows: ["lateness"]),
     data_table.column("gap", "Gap"),
     data_table.column("error", "Closure error"),
     data_table.column("finding", "Finding", cell_class: "wrap"),

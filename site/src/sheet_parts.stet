@@ -18,7 +18,7 @@ pub view StatusBadges(status: Status, is_late: Bool) {
     >
       {words.status(status)}
     </span>
-    if is_late { <span class="badge">"Late"</span> }
+    if is_late { <span class="badge">{words.late}</span> }
   </span>
 }
 

@@ -30,6 +30,8 @@ pub table status(of: Status) -> Str {
   :not_handed_in => "Not handed in"
 }
 
+pub const late = "Late"
+
 // The class that colors what was found about a loop.
 pub fn tone(closes: Bool, suspects: [Int]) -> Literal {
   if closes { "success" } else if suspects.is_empty() { "danger" } else { "warning" }
