@@ -1,5 +1,5 @@
 // A sheet and a review say which version is on show, however many there are.
-import test_tabs { BrowserTab, css }
+import test_tabs { BrowserTab, css, role }
 import server/scenarios { becomes_true }
 import ./account { open_on_device }
 import ./main { play }
@@ -56,5 +56,33 @@ test "the newest of 20 versions is named, and the keys reach the others" {
     expect_on_show(tab, 15)
     tab.press("home")
     expect_on_show(tab, 1)
+  })
+}
+
+test "every version's tab is on the screen as it opens, at any width, with a touch screen or without" {
+  set_time_limit(3m)
+  play(() => {
+    (camp, is_review, has_touch) = (camp_with(1), each(false, true), each(true, false))
+    tab = if is_review {
+      open_on_device("ida", "/exercises/{camp.meadow}/sheets/{camp.ann_id}", has_touch)
+    } else {
+      open_on_device("ann", "/sheets/{camp.meadow}", has_touch)
+    }
+
+    for newest in 2..=20 {
+      hand_in_as(camp.ann, camp.meadow, loop_numbered(newest))
+      if newest is not 3 | 6 | 7 | 20 { continue }
+      expect becomes_true(15s, () => tab.count(role(:tab)) == newest)
+      for width in [320, 390, 641, 960, 1280] {
+        // This is as short as a phone gets, and a phone's bar of links covers the bottom of it.
+        tab.resize(width, 568)
+        expect_on_show(tab, newest)
+        links = tab.bounding_box(css(".shell > header > nav"))
+        for box in tab.bounding_boxes(role(:tab)) {
+          expect 0.0 <= box.x and box.x + box.width <= F64(width) and box.y + box.height <= 568.0
+          expect not box.overlaps(links)
+        }
+      }
+    }
   })
 }
