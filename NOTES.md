@@ -47,6 +47,7 @@ A shared browser:
 Narrow screens:
 
 21. From 320 px up, with a touch screen or without, each leg's figures can be read whole in a form, with no sideways scrolling.
+22. From 320 px up, a sheet and a review name and mark the version on show above its figures, with no sideways scrolling.
 
 ## Other rules
 People:
@@ -76,6 +77,7 @@ Sheets:
 - An instructor may accept a sheet that's over the tolerance, return legs that aren't suspects, and change a decision. The newest decision is the one that counts.
 - A version or a decision that's sent from an out-of-date screen is refused, and the person is shown what has changed.
 - If a newer version comes while a student is typing, their form starts over from it, and what they had typed is listed for them to copy.
+- Every version has a tab, and the tabs wrap onto more rows. With over six on a phone, all but the one on show have just their numbers.
 - A newer version also clears the legs that an instructor has ticked. Their comment stays.
 - Lateness goes by the exercise's due time as that is now, and a late sheet is still taken. A placeholder that came on time counts as on time, however late it's replaced, and the history shows both times.
 - An exercise's results list every student who isn't disabled, and anyone else who handed in a sheet. Their search finds any word that a row shows under Student, Status, Finding or Course, including "Late", in capitals or not.

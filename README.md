@@ -77,7 +77,8 @@ How far each leg goes east and north is only tested. It uses sines to six decima
 - That the exercises are listed newest first, that the first screen's counts are right, and that the results list nobody extra.
 - Reading bearings, a gap's azimuth, a course's own gap, refusing a decision after the tolerance has changed, people acting at once, and accounts.
 - That a version's file is of the version on show, its name, headings and remarks, and writing its cells as CSV. So too that its positions are close to plain trigonometry's, that its last row is as far from the start as the gap says, and that pressing "Download" leaves the sheet as it was.
-- Everything else on the page, including the plots and the results' spreadsheet.
+- That a leg's figures are whole in a form, and that the version on show is named in view, from 320 px up. That's measured in Chromium, with a touch screen and without, and a phone's own font may be a little wider.
+- Everything else on the page, including the plots, and the results' search and spreadsheet.
 
 That only instructors set someone else's name isn't proved either, but is checked on every change.
 

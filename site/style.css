@@ -40,9 +40,17 @@ fieldset[name=code] { display: contents }
 
 .badges { display: inline-flex; flex-wrap: wrap; gap: 0.35rem }
 .remarks { max-width: 46rem; white-space: pre-line; overflow-wrap: anywhere }
-.version-bar > [role=tablist] { flex: auto; min-width: 0 }
 .logbook > li { align-items: start }
 .logbook blockquote { margin: 0.4rem 0 0; padding: 0; color: var(--foreground); font-style: italic }
+
+.version-bar > [role=tablist] { flex: auto; flex-wrap: wrap; row-gap: 0; min-width: 0 }
+
+/* Many tabs would fill a phone's screen, so all but the marked one show just their numbers. A screen reader still has the word. */
+@media (max-width: 40rem) {
+  .version-bar > .many[role=tablist] { column-gap: 0 }
+  .many > [role=tab] { min-width: var(--control-height); min-height: var(--control-height); padding-inline: 0.4rem }
+  .many > [aria-selected=false] .word { font-size: 0 }
+}
 
 /* A plot stays in view beside its figures, however many legs there are. */
 .workbench { display: grid; grid-template-columns: minmax(0, 1fr); gap: 1.5rem 2rem; align-items: start }

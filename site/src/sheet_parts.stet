@@ -66,11 +66,12 @@ pub view VersionTabs(history: History, on.download: Int, panel: view(Int)) {
     <tabs.Tabs
       id="versions"
       aria-label="Versions"
+      class.many={history.versions.size > 6}
       items={history.versions.map(version => version.number - 1)}
       selected={@shown}
       on.select={@older = if value == @newest { none } else { value }}
     >
-      view label(at) { "Version {at + 1}" }
+      view label(at) { <span><span class="word">"Version "</span>"{at + 1}"</span> }
     </tabs.Tabs>
     <button class="end" on.click={on.download(@shown)}>
       <Icon name={icons.download}/>"Download"
