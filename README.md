@@ -10,7 +10,7 @@ Open http://127.0.0.1:8081, sign in with those, and set an exercise. "Add a cour
 
 "Download", on a sheet or a review, saves the version on show as a spreadsheet of its legs and where each one ends. **An instructor's file names the suspects and the off legs,** and has the same name as the student's, which doesn't. So have students download their own.
 
-**Signing out erases whatever was typed in that browser and not saved,** and so does someone else's signing in there. "Sign out" warns first if a loop or a course would be lost. Until then, typing lasts through a reload or a lost connection. It may also go once a session has run out, when the site is next opened or reloaded, so sign in again on the screen that's still open to keep it. Closing the browser erases nothing, so sign out before you lend the device.
+**Signing out erases whatever was typed in that browser and not saved,** and so does someone else's signing in there, once their page has loaded. "Sign out" warns first if a loop or a course would be lost. Until then, typing lasts through a reload or a lost connection. It may also go once a session has run out, when the site is next opened or reloaded, so sign in again on the screen that's still open to keep it. Closing the browser erases nothing, so sign out before you lend the device.
 
 NOTES.md has the rules. `stet prove` and `stet test` check them, and the tests need Node 22.15 or later, and Chromium.
 

@@ -9,6 +9,9 @@ async function sign_in(tab, name) {
   await tab.type("Password", password)
   await tab.press("Sign in")
   await until(`${name} to be signed in`, () => tab.run(() => document.querySelector(".shell") && !document.querySelector(":modal")))
+
+  // The server draws their first screen before its script has come, and it's that which erases.
+  await tab.shows("Sign out")
 }
 
 // Whether "Sign out" asks first is left to the scenes.
