@@ -136,7 +136,10 @@ await play(async (browser, server) => {
         secrets.push(...typed)
       }
 
+      // IndexedDB and the other tab's storage are erased a few hundredths of a second later.
       const check = async when => {
+        const is_erased = async () => (await left_of(secrets, [tab, other_tab])).length == 0
+        await until("the erasing", is_erased, 5).catch(() => {})
         const left = await left_of(secrets, [tab, other_tab])
         if (left.length > 0) leaks.push(`${person}, after ${when}: ${left.join(", ")}`)
       }

@@ -9,9 +9,9 @@ import { setTimeout as sleep } from "node:timers/promises"
 export const password = "a-password"
 
 // Returns the first answer that's truthy. A question fails while a page loads, so it's asked again.
-export async function until(what, ask) {
+export async function until(what, ask, seconds = 30) {
   let failure
-  for (const end = Date.now() + 30_000; Date.now() < end; await sleep(25)) {
+  for (const end = Date.now() + seconds * 1000; Date.now() < end; await sleep(25)) {
     try {
       const answer = await ask()
       if (answer) return answer
@@ -79,10 +79,13 @@ class Browser {
   }
 }
 
+// Until its script has taken over from the server's drawing, a page may drop a press.
+const is_ready = `document.readyState == "complete" && !document.body.ariaBusy`
+
 class Tab {
   constructor(send) { this.send = send }
 
-  // Runs a function in the page.
+  // Runs a function, or the text of one, in the page.
   async run(code, ...args) {
     const expression = `(${code})(...${JSON.stringify(args)})`
     const { result, exceptionDetails } = await this.send("Runtime.evaluate", { expression, awaitPromise: true, returnByValue: true })
@@ -95,9 +98,8 @@ class Tab {
     await this.shows("")
   }
 
-  // A page that's still loading may drop a press, so this waits for that too.
   shows(text) {
-    return until(`"${text}"`, () => this.run(text => document.readyState == "complete" && document.body.innerText.includes(text), text))
+    return until(`"${text}"`, () => this.run(`text => ${is_ready} && document.body.innerText.includes(text)`, text))
   }
 
   async set_offline(offline) {
@@ -105,36 +107,33 @@ class Tab {
     await this.send("Network.emulateNetworkConditions", { offline, latency: 0, downloadThroughput: -1, uploadThroughput: -1 })
   }
 
-  async #focus(name) {
+  // Waits for the control that has this name, and passes it to `code` in the page, which has to
+  // return something truthy. That's one step, since a screen that has just opened moves the focus.
+  async #with_control(name, code) {
     await this.send("Page.bringToFront")
-    await until(`"${name}"`, () => this.run(name => {
+    const find = name => {
       const name_of = control => control.ariaLabel ?? (control.labels?.[0] ?? control).innerText.trim()
       const controls = (document.querySelector(":modal") ?? document).querySelectorAll("a, button, input, textarea")
-      const found = [...controls].find(control => name_of(control) == name)
-      found.focus()
-      return document.readyState == "complete" && document.activeElement == found
-    }, name))
+      return [...controls].find(control => name_of(control) == name)
+    }
+
+    return until(`"${name}"`, () => this.run(`name => ${is_ready} && (${code})((${find})(name))`, name))
   }
 
   async press(name) {
-    await this.#focus(name)
-    await this.run(() => document.activeElement.click())
+    await this.#with_control(name, button => (button.click(), true))
   }
 
   // Waits for each link's screen, since the one before may have a link with the next one's name.
-  async follow(...links) {
-    for (const link of links) {
-      await this.#focus(link)
-      const target = await this.run(() => document.activeElement.href)
-      await this.press(link)
+  async follow(...names) {
+    for (const name of names) {
+      const target = await this.#with_control(name, link => (link.click(), link.href))
       await until(target, () => this.run(target => location.href == target, target))
     }
   }
 
   async type(name, text) {
-    await this.#focus(name)
-    await this.run(() => document.activeElement.select())
-    await this.send("Input.insertText", { text })
+    await this.#with_control(name, `field => (field.focus(), field.select(), document.execCommand("insertText", false, ${JSON.stringify(text)}))`)
   }
 
   // All that anyone at this tab could dig out of the site's storage, whichever account it's under.
