@@ -71,6 +71,23 @@ test "a course is changed, and then removed" {
   })
 }
 
+test "Enter leads to a new leg, which holds back the gap until it's removed" {
+  play(() => {
+    (admin, id, tab) = open_saved_course()
+    tab.focus("Bearing of leg 4")
+    for next in ["Distance of leg 4", "Add a leg", "Bearing of leg 5"] {
+      tab.press("enter")
+      expect tab.is_focused(next)
+    }
+
+    expect tab.texts(css(".plot .leg")) == ["1", "2", "3", "4"] and figures(tab).is_empty()
+    tab.click("Remove leg 5")
+    expect figures(tab) == ["0.07 m toward 174°", "250.62 m"]
+    for step in ["Remove course", "Cancel"] { tab.click(step) }
+    expect course_of(admin, id) == meadow_course()
+  })
+}
+
 test "each mistake is explained, and the saved course stays as it was" {
   play(() => {
     (admin, id, tab) = open_saved_course()
