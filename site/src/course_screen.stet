@@ -7,15 +7,14 @@ import widgets/dialog
 import widgets/toasts
 import ../../share/bearing { Bearing }
 import ../../share/course { BearingLimit, Course, CourseLeg, CourseLegs, Distance, DistanceLimit }
-import ../../share/traverse { min_legs }
 import ../../src/courses
 import ./layout { BackLink, Field, Shell }
-import ./leg_fields { LegFields, LegList, focus_after }
+import ./leg_form { LegFields, LegList, Preview, focus_after }
 import ./plot { CoursePlot, Legend }
 import ./sheet_parts { Gap }
 import ./words
 
-// The id stays with a row as others are added, moved and removed.
+// Stored drafts name this type, its file and its fields, so none of those can be renamed.
 data Row { key id: Int, bearing: Bearing? = none, distance: Distance? = none }
 
 data CourseEntry {
@@ -25,21 +24,19 @@ data CourseEntry {
 }
 
 fn starting_from(saved: Course?) -> CourseEntry {
-  Course { legs, bearing_limit, distance_limit } = saved
-    else return CourseEntry { legs: List.filled_by(min_legs, id => Row { id }) }
-  rows = List.filled_by(legs.size, id => {
-    Row { id, bearing: legs[id].bearing, distance: legs[id].distance }
+  legs = leg_form.starting_rows(saved?.legs else [], (id, leg) => {
+    Row { id, bearing: leg?.bearing, distance: leg?.distance }
   })
 
-  CourseEntry { legs: rows, bearing_limit, distance_limit }
+  Course { bearing_limit, distance_limit, .. } = saved else return CourseEntry { legs }
+  CourseEntry { legs, bearing_limit, distance_limit }
 }
 
 fn Row.leg(self) -> CourseLeg? { CourseLeg { bearing: try @bearing, distance: try @distance } }
 
 // This is none if any figure is missing.
 fn CourseEntry.course(self) -> Course? {
-  var legs = List<CourseLeg>()
-  for row in @legs { legs.push(try row.leg()) }
+  legs = try leg_form.all_legs(@legs.map(row => row.leg()))
   Course {
     legs: try CourseLegs.of(legs),
     bearing_limit: @bearing_limit,
@@ -113,7 +110,7 @@ view CourseForm(id: Str, saved: Course?) {
         }
       </footer>
     </form>
-    <Preview draft={@draft}/>
+    <CoursePreview draft={@draft}/>
   </div>
 }
 
@@ -125,11 +122,9 @@ view CourseFields(edit draft: Draft<CourseEntry>) {
   <LegList
     ids={@draft.legs.filter_map(leg => leg.id.value())}
     length_heading="Distance (m)"
-    on.add={@draft.legs.add().id.set(value)}
-    on.remove={_ = @draft.legs.remove(value)}
-    on.move={
-      moved = @draft.legs.remove(value.from.index)
-      @draft.legs.insert(value.to.index, moved)
+    on.change={
+      rows = value.applied_to(@draft.legs[..], id => Draft.of(Row { id }))
+      @draft.legs.replace_range(0, @draft.legs.size, rows)
     }
   >
     view fields(at) {
@@ -164,31 +159,17 @@ view CourseFields(edit draft: Draft<CourseEntry>) {
   </div>
 }
 
-view Preview(draft: Draft<CourseEntry>) {
-  live legs = legs_so_far(draft)
-
-  <figure class="stack">
-    if @legs.is_empty() {
-      <p class="blank-paper">"Enter a leg, and the course is drawn here."</p>
-    } else {
-      <div><CoursePlot legs={@legs}/><Legend/></div>
-      if @legs.size == draft.legs.size {
-        <dl class="stats">
-          <Gap size={course.gap(@legs)} end={course.end(@legs)}/>
-          <div><dt>"Loop length"</dt><dd>{words.meters(course.length(@legs))}</dd></div>
-        </dl>
-      }
+view CoursePreview(draft: Draft<CourseEntry>) {
+  <Preview
+    entered={draft.legs.map(row => row.value()?.leg())}
+    prompt="Enter a leg, and the course is drawn here."
+  >
+    view plot(legs) { <CoursePlot legs={legs}/><Legend/> }
+    view figures(legs) {
+      <dl class="stats">
+        <Gap size={course.gap(legs)} end={course.end(legs)}/>
+        <div><dt>"Loop length"</dt><dd>{words.meters(course.length(legs))}</dd></div>
+      </dl>
     }
-  </figure>
-}
-
-// The path stops at the first leg that's unfinished, since there's no telling where the next began.
-fn legs_so_far(draft: Draft<CourseEntry>) -> List<CourseLeg> {
-  var legs = List<CourseLeg>()
-  for row in draft.legs {
-    leg = row.value()?.leg() else break
-    legs.push(leg)
-  }
-
-  legs
+  </Preview>
 }
