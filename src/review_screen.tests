@@ -48,6 +48,26 @@ test "any leg can be drawn reversed" {
   })
 }
 
+test "a leg that's being tried lasts through a look at an earlier version that lacks it" {
+  play(() => {
+    camp = Camp()
+    hand_in_as(camp.ann, camp.meadow, "000/50 090/50 180/50 270/50")
+    tab = open_review(camp)
+    expect tab.count(css("del, .alternative")) == 0
+    for (step, legend) in [
+      ("100.00 m, draw leg 4 reversed", "With leg 4 reversed"),
+      ("Version 1", "With leg 2 reversed"),
+      ("Version 2", "With leg 4 reversed"),
+    ] {
+      tab.click(step)
+      expect tab.texts(css(".key-alternative")) == [legend]
+    }
+
+    tab.click("100.00 m, draw leg 4 reversed")
+    expect tab.count(css(".alternative, .key-alternative")) == 0
+  })
+}
+
 test "the finding says when a loop closes, has several suspects, or has none" {
   play(() => {
     (legs, headline) = each(
@@ -92,6 +112,23 @@ test "an instructor returns legs, and accepts the next version" {
 
     tab.click("Version 1")
     expect finding(tab)[0] == "Leg 2 is a suspect." and not tab.is_visible("Accept the sheet")
+  })
+}
+
+test "the button names the ticked legs, and the student's form is then open for just those" {
+  play(() => {
+    camp = Camp("000/10 072/10 144/10 216/10 288/10")
+    tab = open_review(camp)
+    for number in 1..=3 { tab.click("Select Leg {number}") }
+    expect tab.is_visible("Return legs 1 to 3") and tab.is_disabled("Accept the sheet")
+    for step in ["Select Leg 5", "Return 4 legs"] { tab.click(step) }
+    expect not [1, 2, 3, 4, 5].any(number => tab.is_checked("Select Leg {number}"))
+    expect tab.texts(css("form h2")) == ["Change the decision"]
+
+    student = camp.ann.open_tab("/sheets/{camp.meadow}/hand-in")
+    expect student.is_visible("Only legs 1, 2, 3, and 5 can be changed.")
+    expect student.texts(css(".plot .marked")) == ["1", "2", "3", "5"]
+    expect student.texts(css(".key-marked")) == ["Returned"]
   })
 }
 
