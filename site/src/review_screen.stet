@@ -1,19 +1,15 @@
 // An instructor's view of one sheet, with its suspects and the legs that are off the course.
-import extra/data_table
-import ../../share/traverse { Leg }
 import ../../src/comparison { Match }
 import ../../src/results
 import ../../src/reviews { Review }
-import ../../src/suspects { Finding }
-import ./course_check { CourseNotice, CourseTable, OffBadge }
+import ./course_check { CourseNotice, CourseTable }
 import ./decision_form { DecisionForm }
 import ./finding_notice { FindingNotice }
 import ./layout { BackLink, Shell }
-import ./leg_rows { LegCell, LegRow }
 import ./plot { Legend, Plot }
+import ./review_legs { ReviewedLegs, leg_ticks, leg_trial }
 import ./sheet_parts { Closure, Logbook, StatusBadges, StrideLine, VersionTabs }
 import ./version_file
-import ./words
 
 view ReviewScreen(id: Text, student_id: Text) at "/exercises/{id}/sheets/{student_id}" in Shell {
   live review = await Server.reviews.one(id, student_id)
@@ -24,7 +20,7 @@ view ReviewScreen(id: Text, student_id: Text) at "/exercises/{id}/sheets/{studen
       @review.student,
       @review.history.versions[at],
       suspects: @review.findings[at].suspects,
-      off: if @review.comparisons.get(at) is some(:matched(found)) { found.off_legs } else { [] },
+      off: off_legs(@review, at),
     )
   }
 
@@ -53,92 +49,34 @@ view NextWaiting(exercise_id: Str, other_than: Str) {
   }
 }
 
+// The ticks, the leg that's being tried and the comment all last when `at` changes.
 view ReviewedVersion(review: Review, at: Int) {
-  live traverse = review.history.versions[at].traverse
+  live version = review.history.versions[at]
   live finding = review.findings[at]
-  live compared = review.comparisons.get(at)
-  live matched: Match? = if @compared is some(:matched(found)) { found } else { none }
-  live off: List<Int> = @matched?.off_legs else []
-  live newest = review.findings.size - 1
-  live is_newest = at == @newest
-  live rows = leg_rows.of(review.history, at)
-  live columns = leg_rows.columns()
-    + [data_table.column("reversed", "Gap if reversed", numeric: true, has_data: false)]
-  live earlier_table = data_table.table(@rows, row => row.id, @columns, leg_rows.all_on_one_page)
+  live matched = match_of(review, at)
+  live off = off_legs(review, at)
+  live is_newest = at == review.history.versions.size - 1
+  live ticks = leg_ticks(review.history)
+  live trial = leg_trial(@version.traverse, @finding)
 
-  // A table forgets the ticks of rows that leave it, so the newest version has one to itself.
-  live newest_rows = leg_rows.of(review.history, @newest)
-  live newest_table = data_table.table(
-    @newest_rows,
-    row => row.id,
-    @columns,
-    leg_rows.all_on_one_page,
-    selectable: true,
-  )
-
-  // The best suspect is drawn reversed, unless the instructor is trying another leg.
-  var chosen: Int? = none
-  live tried: Int? = if @chosen is some(leg) and leg < @rows.size {
-    leg
-  } else {
-    @finding.suspects.first()
-  }
-
-  live alternative: List<Leg> = if @tried is some(leg) {
-    @traverse.with_reversed(leg).legs
-  } else {
-    []
-  }
-
-  fn choose(leg: Int) {
-    @chosen = if @chosen == leg { none } else { leg }
-  }
-
-  fn tick_off_legs() {
-    @newest_table.clear_selection()
-    for leg in @off {
-      @newest_table.toggle_row(@newest_rows[leg].id, extend: false)
-    }
-  }
-
-  <FindingNotice traverse={@traverse} finding={@finding} tolerance={review.basis.tolerance}/>
-  if @compared is some(compared) { <CourseNotice comparison={compared}/> }
+  <FindingNotice
+    traverse={@version.traverse}
+    finding={@finding}
+    tolerance={review.basis.tolerance}
+  />
+  if review.comparisons.get(at) is some(compared) { <CourseNotice comparison={compared}/> }
   <div class="workbench">
-    <figure>
-      <Plot
-        stride={@traverse.stride}
-        legs={@traverse.legs}
-        marked={@finding.suspects}
-        alternative={@alternative}
-        course={@matched?.legs.map(leg => leg.measured) else []}
-        off={@off}
-      />
-      <Legend
-        marked={if @finding.suspects.is_empty() { "" } else { "Suspect" }}
-        alternative={@tried.map(leg => "With leg {leg + 1} reversed") else ""}
-        has_course={@matched is not none}
-        has_off={not @off.is_empty()}
-      />
-    </figure>
+    <ReviewedPlot review={review} at={at} trial={@trial}/>
     <div class="stack">
-      <Closure traverse={@traverse}/>
-      if @is_newest {
-        <LegsTable
-          table={@newest_table}
-          finding={@finding}
-          off={@off}
-          tried={@tried}
-          on.try_leg={choose(value)}
-        />
-      } else {
-        <LegsTable
-          table={@earlier_table}
-          finding={@finding}
-          off={@off}
-          tried={@tried}
-          on.try_leg={choose(value)}
-        />
-      }
+      <Closure traverse={@version.traverse}/>
+      <ReviewedLegs
+        history={review.history}
+        at={at}
+        finding={@finding}
+        off={@off}
+        ticks={@ticks}
+        trial={@trial}
+      />
       <div class="row">
         <StrideLine history={review.history} at={at}/>
         <p class="muted end">"Press a gap to draw that leg reversed."</p>
@@ -146,62 +84,57 @@ view ReviewedVersion(review: Review, at: Int) {
       if @matched is some(matched) and review.basis.course is some(course) {
         <CourseTable found={matched} course={course}>
           if @is_newest {
-            <button disabled={@off.is_empty()} on.click={tick_off_legs()}>
+            <button disabled={@off.is_empty()} on.click={@ticks.tick_only(@off)}>
               "Tick the off legs"
             </button>
           }
         </CourseTable>
       }
-      note = review.history.versions[at].note
-      if not note.is_blank() {
-        <p class="remarks">"{review.student} notes: " <i>{note}</i></p>
+      if not @version.note.is_blank() {
+        <p class="remarks">"{review.student} notes: " <i>{@version.note}</i></p>
       }
-
-      // This is only hidden, so that a comment lasts while an earlier version is looked at.
-      <div hidden={not @is_newest}>
-        <DecisionForm
-          review={review}
-          ticked={@newest_table.selected_rows().map(row => row.position).sorted()}
-          on.decide={@newest_table.clear_selection()}
-        />
-      </div>
-      if not @is_newest {
-        <p class="muted">
-          "This is an earlier version. Only the newest can be accepted or returned."
-        </p>
-      }
+      <DecisionPanel review={review} ticks={@ticks} is_newest={@is_newest}/>
     </div>
   </div>
 }
 
-view LegsTable(
-  table: data_table.table<LegRow>,
-  finding: Finding,
-  off: [Int],
-  tried: Int?,
-  on.try_leg: Int,
-) {
-  <data_table.Table table={table} label="Legs" class="legs reviewed" cards={false}>
-    view cell(row, field) {
-      if field == "reversed" {
-        <Reversal
-          finding={finding}
-          leg={row.position}
-          aria-pressed={tried == row.position}
-          on.click={on.try_leg(row.position)}
-        />
-      } else {
-        <LegCell row={row} field={field}/>
-        if field == "name" and off.has(row.position) { " " <OffBadge/> }
-      }
-    }
-  </data_table.Table>
+view ReviewedPlot(review: Review, at: Int, trial: leg_trial) {
+  live traverse = review.history.versions[at].traverse
+  live suspects = review.findings[at].suspects
+  live matched = match_of(review, at)
+  live off = off_legs(review, at)
+
+  <figure>
+    <Plot
+      stride={@traverse.stride}
+      legs={@traverse.legs}
+      marked={@suspects}
+      alternative={trial.path}
+      course={@matched?.legs.map(leg => leg.measured) else []}
+      off={@off}
+    />
+    <Legend
+      marked={if @suspects.is_empty() { "" } else { "Suspect" }}
+      alternative={trial.leg.map(leg => "With leg {leg + 1} reversed") else ""}
+      has_course={@matched is not none}
+      has_off={not @off.is_empty()}
+    />
+  </figure>
 }
 
-view Reversal(finding: Finding, leg: Int, ...button) {
-  gap = finding.gaps_if_reversed.get(leg) else return
-  if finding.suspects.has(leg) { <span class="badge warning suspect">"Suspect"</span>" " }
-  <button class="small" aria-label="{words.meters(gap)}, draw leg {leg + 1} reversed" ...>
-    {words.meters(gap)}
-  </button>
+view DecisionPanel(review: Review, ticks: leg_ticks, is_newest: Bool) {
+  // This is only hidden, so that a comment lasts while an earlier version is looked at.
+  <div hidden={not is_newest}>
+    <DecisionForm review={review} ticked={ticks.legs} on.decide={ticks.tick_only([])}/>
+  </div>
+  if not is_newest {
+    <p class="muted">"This is an earlier version. Only the newest can be accepted or returned."</p>
+  }
 }
+
+// This is none if there's no course, or the version has another number of legs.
+fn match_of(review: Review, at: Int) -> Match? {
+  if review.comparisons.get(at) is some(:matched(found)) { found } else { none }
+}
+
+fn off_legs(review: Review, at: Int) -> List<Int> { match_of(review, at)?.off_legs else [] }
