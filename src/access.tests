@@ -3,17 +3,15 @@ import server/access_test { Customer }
 import server/scenarios { Reply, TestClient, anonymous }
 import server/two_worlds
 import ../share/course { meadow_course, measured }
-import ./account { joined, signed_in }
+import ./courses { changing_course }
 import ./exercises { Terms, meadow_terms, set_meadow }
+import ./helpers/accounts { invited, joined, signed_in }
+import ./helpers/samples { doubtful, east_for_west, mended, meters, percent, slipped }
 import ./main { play }
 import ./my_sheets { hand_in_as, handing_in, history_of }
-import ./people { invited }
 import ./reviews { Camp }
-import ./sheet { mended, slipped }
-import ./suspects { meters, percent }
 import ./tolerance { Tolerance }
-import ./comparison { east_for_west }
-import ./courses { changing_course }
+import ./people
 
 // This fails if a student can see or change what's another's, or use what's only for instructors.
 // It finds each export by itself.
@@ -24,9 +22,6 @@ test "each route keeps users apart" with scenarios {
     :shared("/_calls/reset/*"),
   ])
 }
-
-// This misses by 62 m in 122, and by about 2 m with its second leg reversed.
-const doubtful = "90/40 180/32 233.1/50"
 
 // Each of the next six plays a scene twice, changing only a secret, and fails if any route then
 // sends an outsider something different.

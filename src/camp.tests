@@ -1,11 +1,11 @@
 import test_tabs { css, open_tab }
 import server/scenarios { anonymous }
-import ./account { join_by_form }
 import ./exercises { Terms, meadow_terms }
+import ./helpers/accounts { join_by_form }
+import ./helpers/samples { mended }
 import ./main { play }
 import ./my_sheets { hand_in_as }
 import ./results { busy_camp }
-import ./sheet { mended }
 
 test "a new camp has no exercises, and a visitor can't see even that" with scenarios, test_tabs {
   play(() => {

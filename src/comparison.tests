@@ -1,16 +1,9 @@
 import ../share/course { meadow_course, measured }
 import ../share/traverse { walked }
+import ./helpers/samples {
+  at_the_limits, backward_with_a_slip, east_for_west, over_the_limits, stretched, triangle, turned,
+}
 import ./matching { Direction }
-
-// Students' walks round the meadow's course.
-pub const east_for_west = "0/80 90/40 S36.9W/50 240/81"
-pub const at_the_limits = "355/88 95/36 143/50 240/81"
-pub const over_the_limits = "354.9/88 95/36 143/56 240/81"
-pub const backward_with_a_slip = "270/50 0/100 60/101 323/63"  // with a stride of 0.80 m
-pub const turned = "12/80 102/40 155/50 252/81"
-pub const stretched = "0/100 90/50 143/63 240/101"
-pub const triangle = "90/40 180/30 306.9/50"
-pub const miscounted = "2/80 90/60 143/50 240/81"
 
 fn matched(legs: Str, stride: Stride = 1.00, on: Course = meadow_course()) -> Match {
   :matched(found) = compare(walked(legs, stride: stride), on) else never

@@ -4,12 +4,12 @@ import test_tabs { BrowserTab, css }
 import server/scenarios { becomes_true }
 import ../share/course { Course, meadow_course, measured }
 import ../share/traverse { walked }
-import ./account { signed_in }
-import ./comparison {
+import ./courses { set_course }
+import ./helpers/accounts { signed_in }
+import ./helpers/samples {
   at_the_limits, backward_with_a_slip, east_for_west, miscounted, over_the_limits, stretched,
   triangle, turned,
 }
-import ./courses { set_course }
 import ./main { play }
 import ./my_sheets { hand_in_as }
 import ./review_screen { finding, open_review }

@@ -2,9 +2,9 @@
 import test_tabs { BrowserTab, css }
 import server/scenarios { TestClient, becomes_true, wait }
 import ../share/course { Course, meadow_course, measured }
-import ./account { joined, signed_in }
 import ./courses { course_of, set_course }
 import ./exercises { set_meadow }
+import ./helpers/accounts { joined, signed_in }
 import ./main { play }
 import ./sheet_screen { drawn, figures }
 

@@ -2,10 +2,9 @@ import calls { CallError, ExportCall }
 import tasks
 import server/scenarios { TestClient, kill, power_loss, start }
 import ../share/course { meadow_course, measured }
-import ./account { joined, signed_in }
 import ./exercises { meadow_terms, set_meadow }
+import ./helpers/accounts { invited, joined, signed_in }
 import ./main { is_confirmed, play }
-import ./people { invited }
 
 with scenarios
 

@@ -1,8 +1,8 @@
 import test_tabs { css }
 import server/scenarios { TestClient }
-import ./account { joined, signed_in }
-import ./main { play }
 import ./camp
+import ./helpers/accounts { joined, signed_in }
+import ./main { play }
 
 pub const meadow_terms = Terms { title: "Meadow loop", tolerance: 2.0 }
 

@@ -2,12 +2,12 @@
 import test_tabs { BrowserTab, css }
 import server/scenarios { becomes_true, wait }
 import ../share/traverse { Leg, leg, walked }
-import ./account { joined, signed_in }
 import ./exercises { set_meadow }
+import ./helpers/accounts { joined, signed_in }
+import ./helpers/samples { mended }
 import ./main { play }
 import ./my_sheets { hand_in_as, history_of }
 import ./reviews { Camp }
-import ./sheet { mended }
 import ./sheet_screen { figures }
 
 with scenarios, test_tabs

@@ -4,9 +4,9 @@ import test_tabs { BrowserTab, css }
 import server/scenarios { becomes_true }
 import ../share/course { measured }
 import ../share/traverse { max_legs, walked }
-import ./account { open_on_device }
 import ./courses { course_of }
 import ./exercises { Terms, meadow_terms }
+import ./helpers/accounts { open_on_device }
 import ./main { play }
 import ./my_sheets
 import ./reviews { Camp }

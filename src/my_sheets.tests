@@ -2,11 +2,11 @@ import calls { ExportCall }
 import tasks
 import server/scenarios { TestClient, anonymous, kill, power_loss, start, wait }
 import ../share/traverse { walked }
-import ./account { joined, signed_in }
-import ./exercises { Terms, meadow_terms, set_meadow }
-import ./main { is_confirmed, play }
-import ./sheet { mended, slipped }
 import ./camp
+import ./exercises { Terms, meadow_terms, set_meadow }
+import ./helpers/accounts { joined, signed_in }
+import ./helpers/samples { mended, slipped }
+import ./main { is_confirmed, play }
 
 pub fn history_of(student: TestClient, exercise_id: Str) -> History {
   student.send(Server.my_sheets.one(exercise_id)).history

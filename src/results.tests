@@ -3,15 +3,16 @@ import test_tabs { BrowserTab, css }
 import time
 import server/scenarios { TestClient, wait }
 import ../share/course { meadow_course }
-import ./account { joined, signed_in }
-import ./comparison { at_the_limits, east_for_west, miscounted, over_the_limits, triangle }
 import ./exercises { Terms, meadow_terms, set_meadow }
+import ./helpers/accounts { invited, joined, signed_in }
+import ./helpers/samples {
+  at_the_limits, doubtful, east_for_west, mended, miscounted, over_the_limits, slipped, triangle,
+}
 import ./main { play }
 import ./my_sheets { hand_in_as }
-import ./people { invited }
 import ./reviews { Camp }
-import ./sheet { mended, slipped }
 import ./sheet_screen { drawn, table_row }
+import ./people
 
 with scenarios, test_tabs
 
@@ -240,16 +241,14 @@ test "a student can't see the results, or their own once they're an instructor" 
 
 test "the same figures are judged by each exercise's own tolerance" {
   play(() => {
-    // With its second leg reversed, this still misses by about 2 m in 122.
-    legs = "90/40 180/32 233.1/50"
-    camp = Camp(legs)
+    camp = Camp(doubtful)
     ridge = camp.ida.send(Server.exercises.add(Terms {
       title: "Ridge loop",
       tolerance: 1.5,
       unit: :meters,
     }))
 
-    hand_in_as(camp.ann, ridge, legs)
+    hand_in_as(camp.ann, ridge, doubtful)
     judged = [copy camp.meadow, ridge].map(id => {
       row = copy camp.ida.send(Server.results.for_exercise(id)).students[0]
       finding = copy camp.ida.send(Server.reviews.one(id, camp.ann_id)).findings[0]

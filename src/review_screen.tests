@@ -1,10 +1,10 @@
 // An instructor reviews a sheet through the page.
 import test_tabs { BrowserTab, css }
 import server/scenarios { becomes_true, wait }
+import ./helpers/samples { mended, slipped }
 import ./main { play }
 import ./my_sheets { hand_in_as }
 import ./reviews { Camp }
-import ./sheet { mended, slipped }
 import ./sheet_screen { drawn, table_row }
 
 with scenarios, test_tabs

@@ -3,15 +3,15 @@ import tasks
 import server/scenarios { TestClient, power_loss, start }
 import ../share/course { meadow_course, measured }
 import ../share/traverse { walked }
-import ./exercises { Terms, meadow_terms, set_meadow }
-import ./account { joined, signed_in }
-import ./comparison { east_for_west, miscounted, triangle }
 import ./courses { set_course }
+import ./exercises { Terms, meadow_terms, set_meadow }
+import ./helpers/accounts { invited, joined, signed_in }
+import ./helpers/samples { doubtful, east_for_west, mended, miscounted, slipped, triangle }
 import ./main { is_confirmed, play }
 import ./my_sheets { hand_in_as, handing_in, history_of }
-import ./people { invited }
-import ./sheet { Status, mended, slipped }
+import ./sheet { Status }
 import ./tolerance { Tenths, Unit }
+import ./people
 
 with scenarios
 
@@ -177,8 +177,7 @@ test "a return has to name legs that the sheet has" {
 
 test "suspects follow the tolerance, and decisions don't" {
   play(() => {
-    // With its second leg reversed, this still misses by about 2 m in 122.
-    camp = Camp("90/40 180/32 233.1/50")
+    camp = Camp(doubtful)
     expect camp.review().findings[0].suspects == [1]
     camp.ida.send(camp.deciding(:returned([1])))
     camp.change_terms(Terms { ..meadow_terms, tolerance: 1.0 })

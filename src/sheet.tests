@@ -1,16 +1,5 @@
 import ../share/traverse { walked }
-
-// The second bearing of a 3-4-5 triangle was written backward.
-pub const slipped = "90/40 180/30 233.1/50"
-pub const mended = "90/40 0/30 233.1/50"
-
-pub fn version(legs: Str) -> Version {
-  Version { traverse: walked(legs), note: "", handed_in: Moment.epoch() }
-}
-
-pub fn decision(number: Int, take verdict: Verdict, by: Str = "ida") -> Decision {
-  Decision { version: number, verdict, comment: "", instructor_id: by, made: Moment.epoch() }
-}
+import ./helpers/samples { decision, mended, slipped, version }
 
 fn decided(take verdict: Verdict) -> Sheet {
   Sheet { versions: [version(slipped)], decisions: [decision(1, verdict)] }

@@ -4,13 +4,12 @@ import test_tabs { BrowserTab, css }
 import server/scenarios
 import ../share/course { meadow_course }
 import ../share/traverse { walked }
-import ./account { joined, signed_in }
-import ./comparison { east_for_west }
 import ./exercises { Terms, meadow_terms, set_meadow }
+import ./helpers/accounts { joined, signed_in }
+import ./helpers/samples { east_for_west, mended }
 import ./main { play }
 import ./my_sheets { hand_in_as }
 import ./reviews { Camp }
-import ./sheet { mended }
 
 with scenarios, test_tabs
 

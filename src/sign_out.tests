@@ -3,13 +3,13 @@
 import test_tabs { BrowserTab }
 import server/scenarios { TestClient, becomes_true, checkpoint, kill, start, wait }
 import ../share/traverse { walked }
-import ./account { joined, mailed_code, sign_in_by_form, signed_in }
 import ./exercises { set_meadow }
+import ./helpers/accounts { joined, mailed_code, sign_in_by_form, signed_in }
+import ./helpers/samples { mended, slipped }
 import ./main { play }
 import ./my_sheets { hand_in_as, history_of }
 import ./people
 import ./reviews { Camp }
-import ./sheet { mended, slipped }
 
 with scenarios, test_tabs
 

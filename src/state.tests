@@ -3,7 +3,8 @@
 // that it expects to break, or another rule could refuse the change in its place.
 
 import ../share/course { meadow_course }
-import ./sheet { Decision, decision, mended, slipped, version }
+import ./helpers/samples { decision, mended, slipped, version }
+import ./sheet { Decision }
 
 const meadow = Exercise { title: "Meadow loop" }
 const strict = Tolerance { amount: 1.0, unit: :percent }

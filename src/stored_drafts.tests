@@ -5,10 +5,10 @@ import server/scenarios { TestClient }
 import ../share/course { Course, measured }
 import ../share/traverse { walked }
 import ./courses { course_of }
+import ./helpers/samples { slipped }
 import ./main { play }
 import ./my_sheets { history_of }
 import ./reviews { Camp }
-import ./sheet { slipped }
 
 with scenarios, test_tabs
 

@@ -1,8 +1,5 @@
 import ../share/traverse { Leg, walked }
-import ./tolerance { Amount }
-
-pub fn percent(amount: Amount) -> Tolerance { Tolerance { amount, unit: :percent } }
-pub fn meters(amount: Amount) -> Tolerance { Tolerance { amount, unit: :meters } }
+import ./helpers/samples { meters, percent }
 
 test "whichever leg of a triangle is reversed, that one is named" {
   at = each(0..3)

@@ -4,11 +4,11 @@ import test_tabs { BrowserTab, css }
 import server/scenarios { becomes_true }
 import ../share/course { meadow_course, measured }
 import ../share/traverse { Stride, walked }
-import ./comparison { backward_with_a_slip, east_for_west, triangle }
 import ./exercises { Terms, meadow_terms, set_meadow }
+import ./helpers/accounts { invited }
+import ./helpers/samples { backward_with_a_slip, east_for_west, triangle }
 import ./main { play }
 import ./my_sheets { history_of }
-import ./people { invited }
 import ./review_screen { open_review }
 import ./reviews { Camp }
 

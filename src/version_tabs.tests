@@ -1,7 +1,7 @@
 // A sheet and a review say which version is on show, however many there are.
 import test_tabs { BrowserTab, css, role }
 import server/scenarios { becomes_true }
-import ./account { open_on_device }
+import ./helpers/accounts { open_on_device }
 import ./main { play }
 import ./my_sheets { hand_in_as }
 import ./reviews { Camp }
