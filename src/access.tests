@@ -3,15 +3,17 @@ import server/access_test { Customer }
 import server/scenarios { Reply, TestClient, anonymous }
 import server/two_worlds
 import ../share/course { meadow_course, measured }
-import ./courses { changing_course }
-import ./exercises { Terms, meadow_terms, set_meadow }
+import ./courses
+import ./exercises { Terms }
 import ./helpers/accounts { invited, joined, signed_in }
+import ./helpers/actions {
+  changing_course, hand_in_as, handing_in, history_of, meadow_terms, set_meadow,
+}
+import ./helpers/camps { Camp }
 import ./helpers/samples { doubtful, east_for_west, mended, meters, percent, slipped }
 import ./main { play }
-import ./my_sheets { hand_in_as, handing_in, history_of }
-import ./reviews { Camp }
-import ./tolerance { Tolerance }
 import ./people
+import ./tolerance { Tolerance }
 
 // This fails if a student can see or change what's another's, or use what's only for instructors.
 // It finds each export by itself.
@@ -86,8 +88,8 @@ test "a student can't tell what the course is, or whether there is one" with sce
   set_time_limit(5m)
   other = each(some(measured("0/80 70/40 150/50 200/60 295/55")), none)
   two_worlds.run(play, worlds => {
-    ((ida, _), (ann, ann_id)) = (invited("ida", :instructor), invited("ann"))
-    meadow = set_meadow(ida)
+    camp = Camp.without_sheet()
+    Camp { ida, ann, meadow, .. } = camp
     (one_way, other_way) =
       (changing_course(ida, meadow, meadow_course()), changing_course(ida, meadow, other))
     _ = worlds.secretly_either(
@@ -96,7 +98,6 @@ test "a student can't tell what the course is, or whether there is one" with sce
       () => ida.post_call(one_way),
       () => ida.post_call(other_way),
     )
-    camp = Camp { ida, ann, ann_id, meadow }
     hand_in_as(ann, meadow, east_for_west)
     ida.send(camp.deciding(:returned([2])))
     hand_in_as(ann, meadow, "0/80 90/40 143/50 240/81")

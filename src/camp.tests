@@ -1,11 +1,11 @@
 import test_tabs { css, open_tab }
 import server/scenarios { anonymous }
-import ./exercises { Terms, meadow_terms }
+import ./exercises { Terms }
 import ./helpers/accounts { join_by_form }
+import ./helpers/actions { hand_in_as, meadow_terms }
+import ./helpers/camps { busy_camp }
 import ./helpers/samples { mended }
 import ./main { play }
-import ./my_sheets { hand_in_as }
-import ./results { busy_camp }
 
 test "a new camp has no exercises, and a visitor can't see even that" with scenarios, test_tabs {
   play(() => {

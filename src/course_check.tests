@@ -1,20 +1,16 @@
 // An instructor sees on the page how a sheet compares with the course.
-import calls { Seen }
 import test_tabs { BrowserTab, css }
 import server/scenarios { becomes_true }
 import ../share/course { Course, meadow_course, measured }
-import ../share/traverse { walked }
-import ./courses { set_course }
 import ./helpers/accounts { signed_in }
+import ./helpers/actions { hand_in_as, set_course }
+import ./helpers/camps { Camp, open_review }
 import ./helpers/samples {
   at_the_limits, backward_with_a_slip, east_for_west, miscounted, over_the_limits, stretched,
   triangle, turned,
 }
+import ./helpers/screens { drawn, figures, finding }
 import ./main { play }
-import ./my_sheets { hand_in_as }
-import ./review_screen { finding, open_review }
-import ./reviews { Camp }
-import ./sheet_screen { drawn, figures }
 
 with scenarios, test_tabs
 
@@ -76,8 +72,7 @@ test "each version has its own off legs, and only the newest has the button" {
 test "a loop that went backward is compared backward, and a leg can be off and a suspect" {
   play(() => {
     camp = Camp.with_course(triangle)
-    walk = walked(backward_with_a_slip, stride: 0.80)
-    camp.ann.send(Server.my_sheets.hand_in(camp.meadow, Seen.of(1), walk, ""))
+    hand_in_as(camp.ann, camp.meadow, backward_with_a_slip, stride: 0.80)
     tab = open_review(camp)
     expect figures(tab)[0] == "160.65 m toward 180°" and finding(tab)[0] == "Leg 2 is a suspect."
     expect notice(tab) == [

@@ -2,18 +2,12 @@
 import test_tabs { BrowserTab, css }
 import server/scenarios { TestClient, becomes_true, wait }
 import ../share/course { Course, meadow_course, measured }
-import ./courses { course_of, set_course }
-import ./exercises { set_meadow }
 import ./helpers/accounts { joined, signed_in }
+import ./helpers/actions { course_of, set_course, set_meadow }
+import ./helpers/screens { drawn, figures, type_leg }
 import ./main { play }
-import ./sheet_screen { drawn, figures }
 
 with scenarios, test_tabs
-
-fn type_leg(tab: BrowserTab, number: Int, bearing: Str, distance: Str) {
-  tab.type("Bearing of leg {number}", bearing)
-  tab.type("Distance of leg {number}", distance)
-}
 
 // The admin, the id of an exercise that has the meadow's course, and a tab with its form.
 fn open_saved_course() -> (TestClient, Text, BrowserTab) {

@@ -2,26 +2,14 @@ import calls { CallError, ExportCall }
 import tasks
 import server/scenarios { TestClient, kill, power_loss, start }
 import ../share/course { meadow_course, measured }
-import ./exercises { meadow_terms, set_meadow }
+import ./exercises
 import ./helpers/accounts { invited, joined, signed_in }
-import ./main { is_confirmed, play }
+import ./helpers/actions {
+  changing_course, course_of, is_confirmed, meadow_terms, set_course, set_meadow,
+}
+import ./main { play }
 
 with scenarios
-
-pub fn course_of(instructor: TestClient, exercise_id: Str) -> Course? {
-  instructor.send(Server.courses.one(exercise_id)).course
-}
-
-// A change from a screen that's up to date, which may be sent later. None removes the course.
-pub fn changing_course(instructor: TestClient, exercise_id: Str, to: Course?) -> ExportCall<()> {
-  seen = Seen.of(course_of(instructor, exercise_id))
-  course = to else return Server.courses.remove(exercise_id, seen)
-  Server.courses.set(exercise_id, seen, course)
-}
-
-pub fn set_course(instructor: TestClient, exercise_id: Str, course: Course?) {
-  instructor.send(changing_course(instructor, exercise_id, course))
-}
 
 test "any course comes back unchanged after a restart, until it's removed" (course: Course) {
   play(() => {

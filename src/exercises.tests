@@ -1,15 +1,9 @@
 import test_tabs { css }
-import server/scenarios { TestClient }
+import server/scenarios
 import ./camp
 import ./helpers/accounts { joined, signed_in }
+import ./helpers/actions { meadow_terms, set_meadow }
 import ./main { play }
-
-pub const meadow_terms = Terms { title: "Meadow loop", tolerance: 2.0 }
-
-// Sets an exercise whose tolerance is 2%, and returns its id.
-pub fn set_meadow(instructor: TestClient) -> Text {
-  instructor.send(Server.exercises.add(meadow_terms))
-}
 
 test "an instructor sets an exercise, changes it and deletes it" with scenarios, test_tabs {
   play(() => {

@@ -2,20 +2,14 @@
 import test_tabs { BrowserTab, css }
 import server/scenarios { becomes_true, wait }
 import ../share/traverse { Leg, leg, walked }
-import ./exercises { set_meadow }
 import ./helpers/accounts { joined, signed_in }
+import ./helpers/actions { hand_in_as, history_of, set_meadow }
+import ./helpers/camps { Camp, open_sheet }
 import ./helpers/samples { mended }
+import ./helpers/screens { figures, type_leg }
 import ./main { play }
-import ./my_sheets { hand_in_as, history_of }
-import ./reviews { Camp }
-import ./sheet_screen { figures }
 
 with scenarios, test_tabs
-
-fn type_leg(tab: BrowserTab, number: Int, bearing: Str, paces: Str) {
-  tab.type("Bearing of leg {number}", bearing)
-  tab.type("Paces of leg {number}", paces)
-}
 
 // The legs that the form holds.
 fn legs_in(tab: BrowserTab) -> List<Leg> {
@@ -107,7 +101,7 @@ test "after a return, only the returned legs can be typed in" {
   play(() => {
     camp = Camp()
     camp.ida.send(camp.deciding(:returned([1]), "Take a back bearing too."))
-    tab = camp.ann.open_tab("/sheets/{camp.meadow}")
+    tab = open_sheet(camp)
     expect tab.is_visible("ida asks you to walk leg 2 again.")
     expect tab.texts(css(".plot .marked")) == ["2"]
     tab.click("Enter the new figures")

@@ -1,15 +1,14 @@
 // Each leg's figures can be read whole in a form, however narrow the screen is.
-import calls { Seen }
 import test_tabs { BrowserTab, css }
 import server/scenarios { becomes_true }
 import ../share/course { measured }
-import ../share/traverse { max_legs, walked }
-import ./courses { course_of }
-import ./exercises { Terms, meadow_terms }
+import ../share/traverse { max_legs }
+import ./exercises { Terms }
 import ./helpers/accounts { open_on_device }
+import ./helpers/actions { course_of, hand_in_as, meadow_terms }
+import ./helpers/camps { Camp }
+import ./helpers/screens { type_leg }
 import ./main { play }
-import ./my_sheets
-import ./reviews { Camp }
 
 with scenarios, test_tabs
 
@@ -47,8 +46,7 @@ test "a phone shows a course's figures, and its legs can be added, moved and rem
     expect too_narrow(tab, [320]) == []
 
     tab.tap("Add a leg")
-    tab.type("Bearing of leg 5", "5")
-    tab.type("Distance of leg 5", "5")
+    type_leg(tab, 5, "5", "5")
     for step in ["Remove leg 1", "Move leg 3", "Move leg 1", "Save course"] { tab.tap(step) }
     expect course_of(camp.ida, camp.meadow) == measured("240/81 N36.5W/9999.99 S53.5W/1234.56 5/5")
   })
@@ -62,8 +60,7 @@ test "the widest figures are whole in each form, at any width, with a touch scre
     (camp, form, has_touch) = (Camp(), Form.all[each(0..Form.all.size)], each(true, false))
 
     // Digits are all as wide as each other, and W is the widest letter.
-    longest = walked("N88.8W/9999 ".repeat(max_legs), stride: 3.00)
-    camp.ann.send(Server.my_sheets.hand_in(camp.meadow, Seen.of(1), longest, ""))
+    hand_in_as(camp.ann, camp.meadow, "N88.8W/9999 ".repeat(max_legs), stride: 3.00)
     camp.set_course(measured("N88.8W/9999.99 ".repeat(max_legs)))
     camp.change_terms(Terms { ..meadow_terms, title: "W".repeat(80) })
     if form is :returned_loop { camp.ida.send(camp.deciding(:returned([0]))) }
@@ -74,8 +71,7 @@ test "the widest figures are whole in each form, at any width, with a touch scre
     }
 
     // A field keeps the spaces and commas that are typed in it.
-    tab.type("Bearing of leg 1", "N 88.8° W")
-    tab.type(css("#length-1"), if form is :course { "9,999.99" } else { "9,999" })
+    type_leg(tab, 1, "N 88.8° W", if form is :course { "9,999.99" } else { "9,999" })
     expect tab.count(css(".leg-fields")) == max_legs and tab.is_visible("Loop length")
     expect too_narrow(tab, widths) == []
   })

@@ -1,6 +1,5 @@
 // Scenes run the real main on a simulated network, disk and clock.
-import calls { ExportCall }
-import server/scenarios { TestClient }
+import server/scenarios
 import ./helpers/accounts { joined }  // so that stet eval has it
 
 // Starts the server and runs a scene. Put any settings that the server needs here, as in "LIMIT=5".
@@ -14,10 +13,4 @@ pub fn play(scene: fn()) {
   ]
 
   scenarios.run(main, settings: settings, scene)
-}
-
-// Makes a change, and returns whether its caller was told that it was saved.
-pub fn is_confirmed(caller: TestClient, call: ExportCall<()>) -> Bool {
-  caller.send(call) catch _ { return false }
-  true
 }

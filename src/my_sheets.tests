@@ -1,30 +1,15 @@
 import calls { ExportCall }
 import tasks
-import server/scenarios { TestClient, anonymous, kill, power_loss, start, wait }
+import server/scenarios { anonymous, kill, power_loss, start, wait }
 import ../share/traverse { walked }
 import ./camp
-import ./exercises { Terms, meadow_terms, set_meadow }
+import ./exercises { Terms }
 import ./helpers/accounts { joined, signed_in }
+import ./helpers/actions {
+  hand_in_as, handing_in, history_of, is_confirmed, meadow_terms, set_meadow,
+}
 import ./helpers/samples { mended, slipped }
-import ./main { is_confirmed, play }
-
-pub fn history_of(student: TestClient, exercise_id: Str) -> History {
-  student.send(Server.my_sheets.one(exercise_id)).history
-}
-
-pub fn handing_in(
-  exercise_id: Str,
-  revision: Int,
-  legs: Str,
-  note: Remarks = "",
-) -> ExportCall<()> {
-  Server.my_sheets.hand_in(exercise_id, Seen.of(revision), walked(legs), note)
-}
-
-// Hands in a version from a screen that's up to date.
-pub fn hand_in_as(student: TestClient, exercise_id: Str, legs: Str, note: Remarks = "") {
-  student.send(handing_in(exercise_id, history_of(student, exercise_id).revision, legs, note: note))
-}
+import ./main { play }
 
 test "each version is kept as it was handed in, even after a restart" with scenarios {
   play(() => {

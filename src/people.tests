@@ -1,4 +1,4 @@
-import test_tabs { open_tab }
+import test_tabs
 import server/scenarios { anonymous, checkpoint }
 import ./helpers/accounts { id_of, invited, mailed_code, signed_in }
 import ./main { play }

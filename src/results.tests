@@ -1,31 +1,21 @@
-import calls { Edit, Seen }
+import calls { Edit }
 import test_tabs { BrowserTab, css }
 import time
 import server/scenarios { TestClient, wait }
 import ../share/course { meadow_course }
-import ./exercises { Terms, meadow_terms, set_meadow }
+import ./exercises { Terms }
 import ./helpers/accounts { invited, joined, signed_in }
+import ./helpers/actions { deciding, hand_in_as, meadow_terms, set_meadow }
+import ./helpers/camps { Camp, busy_camp }
 import ./helpers/samples {
-  at_the_limits, doubtful, east_for_west, mended, miscounted, over_the_limits, slipped, triangle,
+  at_the_limits, doubtful, east_for_west, mended, miscounted, over_the_limits, triangle,
 }
+import ./helpers/screens { drawn, table_row }
 import ./main { play }
-import ./my_sheets { hand_in_as }
-import ./reviews { Camp }
-import ./sheet_screen { drawn, table_row }
 import ./people
+import ./reviews
 
 with scenarios, test_tabs
-
-// Ann's sheet has been returned, Cy's and then Bo's are waiting, and Di has handed in nothing.
-pub fn busy_camp() -> Camp {
-  camp = Camp()
-  camp.ida.send(camp.deciding(:returned([1])))
-  (bo, cy, _) = (joined("bo"), joined("cy"), joined("di"))
-  hand_in_as(bo, camp.meadow, slipped)
-  hand_in_as(cy, camp.meadow, "0/60 90/50 180/40 270/50")
-  hand_in_as(bo, camp.meadow, "0/52 90/50 180/48 270/50")
-  camp
-}
 
 test "each student's newest version is listed, starting with the one that has waited longest" {
   play(() => {
@@ -152,11 +142,6 @@ test "a sheet is on time until its due minute has ended, on every screen and in 
   })
 }
 
-fn accept(instructor: TestClient, exercise_id: Str, student_id: Str) {
-  basis = copy instructor.send(Server.reviews.one(exercise_id, student_id)).basis
-  instructor.send(Server.reviews.decide(exercise_id, student_id, Seen.of(basis), :accepted, ""))
-}
-
 // The students whom the table lists after a search, in alphabetical order.
 fn found_by(search: Str, tab: BrowserTab) -> List<Text> {
   tab.type("Search", search)
@@ -171,7 +156,7 @@ test "a search for Late finds the late sheets, and whoever has it in their name"
       ["ann", "slater", "bo", "cy", "di", "ed"].map(name => invited(name)) else never
     for (student, _) in [ann, slater] { hand_in_at("09:02:00", student, id) }
     for (student, _) in [bo, cy, di] { hand_in_at("09:10:00", student, id) }
-    accept(ida, id, di.1)
+    ida.send(deciding(ida, id, di.1, :accepted))
 
     tab = ida.open_tab("/exercises/{id}")
     for search in ["Late", "late", "LATE"] {
@@ -190,7 +175,7 @@ test "each word that a row shows finds just the rows that show it" {
     camp.change_terms(Terms { ..meadow_terms, due: Clock.now() - 5m })
     (ed, ed_id) = invited("ed")
     hand_in_as(ed, camp.meadow, at_the_limits)
-    accept(camp.ida, camp.meadow, ed_id)
+    camp.ida.send(deciding(camp.ida, camp.meadow, ed_id, :accepted))
 
     // These are the columns of words, which are Student, Status, Finding and Course.
     tab = camp.ida.open_tab("/exercises/{camp.meadow}")

@@ -1,19 +1,14 @@
 // An instructor reviews a sheet through the page.
 import test_tabs { BrowserTab, css }
 import server/scenarios { becomes_true, wait }
+import ./helpers/actions { hand_in_as }
+import ./helpers/camps { Camp, open_review, open_sheet }
 import ./helpers/samples { mended, slipped }
+import ./helpers/screens { drawn, finding, table_row }
 import ./main { play }
-import ./my_sheets { hand_in_as }
-import ./reviews { Camp }
-import ./sheet_screen { drawn, table_row }
 
 with scenarios, test_tabs
 
-pub fn open_review(camp: Camp) -> BrowserTab {
-  camp.ida.open_tab("/exercises/{camp.meadow}/sheets/{camp.ann_id}")
-}
-
-pub fn finding(tab: BrowserTab) -> List<Text> { tab.texts(css(".finding p")) }
 fn logbook(tab: BrowserTab) -> List<Text> { tab.texts(css(".logbook p")) }
 
 test "an instructor sees the suspect and the loop that it would make, and its student doesn't" {
@@ -30,7 +25,7 @@ test "an instructor sees the suspect and the loop that it would make, and its st
     expect table_row(tab, 4)[1..] == ["Leg 4", "270°", "20", "20.00 m", "42.01 m"]
     expect tab.texts(css(".plot .marked")) == ["2"]
 
-    student = camp.ann.open_tab("/sheets/{camp.meadow}")
+    student = open_sheet(camp)
     expect student.count(css(".marked, .alternative, .suspect, .finding")) == 0
     student.visit(tab.address())
     expect student.count(css(".plot")) == 0
@@ -89,7 +84,7 @@ test "an instructor returns legs, and accepts the next version" {
   set_time_limit(2m)
   play(() => {
     camp = Camp()
-    (tab, student) = (open_review(camp), camp.ann.open_tab("/sheets/{camp.meadow}"))
+    (tab, student) = (open_review(camp), open_sheet(camp))
     tab.click("Select Leg 3")
     tab.click("Select Leg 2")
     tab.type("Comment to the student (optional)", "Mind the fence.")

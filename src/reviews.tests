@@ -1,56 +1,18 @@
-import calls { Edit, ExportCall }
 import tasks
-import server/scenarios { TestClient, power_loss, start }
+import server/scenarios { power_loss, start }
 import ../share/course { meadow_course, measured }
 import ../share/traverse { walked }
-import ./courses { set_course }
-import ./exercises { Terms, meadow_terms, set_meadow }
-import ./helpers/accounts { invited, joined, signed_in }
+import ./exercises { Terms }
+import ./helpers/accounts { joined, signed_in }
+import ./helpers/actions { hand_in_as, handing_in, history_of, is_confirmed, meadow_terms }
+import ./helpers/camps { Camp }
 import ./helpers/samples { doubtful, east_for_west, mended, miscounted, slipped, triangle }
-import ./main { is_confirmed, play }
-import ./my_sheets { hand_in_as, handing_in, history_of }
+import ./main { play }
+import ./people
 import ./sheet { Status }
 import ./tolerance { Tenths, Unit }
-import ./people
 
 with scenarios
-
-// Ida teaches, and Ann has handed in a version of the meadow loop.
-pub type Camp { pub ida: TestClient, pub ann: TestClient, pub ann_id: Text, pub meadow: Text }
-
-pub fn Camp.new(legs: Str = slipped) -> Camp {
-  ((ida, _), (ann, ann_id)) = (invited("ida", :instructor), invited("ann"))
-  meadow = set_meadow(ida)
-  hand_in_as(ann, meadow, legs)
-  Camp { ida, ann, ann_id, meadow }
-}
-
-// The same, once Ida has measured the meadow's course.
-pub fn Camp.with_course(legs: Str) -> Camp {
-  camp = Camp(legs)
-  camp.set_course(meadow_course())
-  camp
-}
-
-pub fn Camp.set_course(self, course: Course?) { set_course(@ida, @meadow, course) }
-
-// The same people, with another exercise like the first for which Ann has handed in these legs.
-pub fn Camp.with_new_exercise(self, legs: Str) -> Camp {
-  meadow = set_meadow(@ida)
-  hand_in_as(@ann, meadow, legs)
-  Camp { ..self, meadow }
-}
-
-pub fn Camp.review(self) -> Review { @ida.send(Server.reviews.one(@meadow, @ann_id)) }
-
-// A decision on Ann's sheet as it is now, which may be sent later.
-pub fn Camp.deciding(self, verdict: Verdict, comment: Remarks = "") -> ExportCall<()> {
-  Server.reviews.decide(@meadow, @ann_id, Seen.of(@review().basis), verdict, comment)
-}
-
-pub fn Camp.change_terms(self, terms: Terms) {
-  _ = @ida.send(Server.exercises.update(@meadow, Edit.of(meadow_terms, terms)))
-}
 
 test "a suspect is returned and walked again, and the sheet is accepted" {
   play(() => {

@@ -1,29 +1,16 @@
 // What a student sees of their own sheet.
-import calls { Seen }
-import test_tabs { BrowserTab, css }
+import test_tabs { css }
 import server/scenarios
 import ../share/course { meadow_course }
-import ../share/traverse { walked }
-import ./exercises { Terms, meadow_terms, set_meadow }
+import ./exercises { Terms }
 import ./helpers/accounts { joined, signed_in }
+import ./helpers/actions { hand_in_as, meadow_terms, set_meadow }
+import ./helpers/camps { Camp, open_sheet }
 import ./helpers/samples { east_for_west, mended }
+import ./helpers/screens { drawn, figures, table_row }
 import ./main { play }
-import ./my_sheets { hand_in_as }
-import ./reviews { Camp }
 
 with scenarios, test_tabs
-
-// The gap, the loop's length and the closure error.
-pub fn figures(tab: BrowserTab) -> List<Text> { tab.texts(css(".stats dd")) }
-
-pub fn table_row(tab: BrowserTab, number: Int) -> List<Text> {
-  tab.texts(css("tbody tr:nth-child({number}) > *"))
-}
-
-// Where a line of the plot begins and ends.
-pub fn drawn(tab: BrowserTab, selector: Str) -> Text {
-  ["x1", "y1", "x2", "y2"].map(name => tab.attribute(css(selector), name) else "").join(" ")
-}
 
 test "a sheet shows its legs, its path and its gap" {
   play(() => {
@@ -50,7 +37,7 @@ test "a late sheet says so, and a leg's distance goes by the stride" {
   play(() => {
     terms = Terms { ..meadow_terms, due: Clock.now() - 1h }
     (id, ann) = (signed_in("admin").send(Server.exercises.add(terms)), joined("ann"))
-    ann.send(Server.my_sheets.hand_in(id, Seen.of(0), walked(mended, stride: 0.75), ""))
+    hand_in_as(ann, id, mended, stride: 0.75)
     tab = ann.open_tab("/sheets/{id}")
     expect tab.texts(css(".badges .badge")) == ["Awaiting review", "Late"]
     expect table_row(tab, 2) == ["Leg 2", "000°", "30", "22.50 m"]
@@ -82,7 +69,7 @@ test "a decision that was changed is still listed, but only the newest says whic
     camp = Camp()
     camp.ida.send(camp.deciding(:returned([0])))
     signed_in("admin").send(camp.deciding(:returned([2])))
-    tab = camp.ann.open_tab("/sheets/{camp.meadow}")
+    tab = open_sheet(camp)
     expect tab.texts(css(".logbook p"))
       == ["ann handed in version 1", "ida returned leg 1", "Admin returned leg 3"]
     expect tab.is_visible("Admin asks you to walk leg 3 again.")
@@ -95,7 +82,7 @@ test "a student's open page is sent nothing when a course is set or removed, and
     camp = Camp(east_for_west)
     camp.ida.send(camp.deciding(:returned([2])))
     hand_in_as(camp.ann, camp.meadow, "0/80 90/40 143/50 240/81")
-    tab = camp.ann.open_tab("/sheets/{camp.meadow}")
+    tab = open_sheet(camp)
     tab.click("Version 1")
     expect figures(tab)[0] == "60.17 m toward 090°"
     (shown, received) = (tab.screen(), tab.received_text())

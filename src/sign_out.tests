@@ -3,13 +3,12 @@
 import test_tabs { BrowserTab }
 import server/scenarios { TestClient, becomes_true, checkpoint, kill, start, wait }
 import ../share/traverse { walked }
-import ./exercises { set_meadow }
 import ./helpers/accounts { joined, mailed_code, sign_in_by_form, signed_in }
+import ./helpers/actions { hand_in_as, history_of, set_meadow }
+import ./helpers/camps { Camp }
 import ./helpers/samples { mended, slipped }
 import ./main { play }
-import ./my_sheets { hand_in_as, history_of }
 import ./people
-import ./reviews { Camp }
 
 with scenarios, test_tabs
 

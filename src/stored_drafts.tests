@@ -4,11 +4,10 @@ import test_tabs { BrowserTab }
 import server/scenarios { TestClient }
 import ../share/course { Course, measured }
 import ../share/traverse { walked }
-import ./courses { course_of }
+import ./helpers/actions { course_of, history_of }
+import ./helpers/camps { Camp }
 import ./helpers/samples { slipped }
 import ./main { play }
-import ./my_sheets { history_of }
-import ./reviews { Camp }
 
 with scenarios, test_tabs
 

@@ -1,31 +1,14 @@
 // Students and instructors download a version's legs and stations.
-import calls { Seen }
 import test_tabs { BrowserTab, css }
 import server/scenarios { becomes_true }
 import ../share/course { meadow_course, measured }
-import ../share/traverse { Stride, walked }
-import ./exercises { Terms, meadow_terms, set_meadow }
-import ./helpers/accounts { invited }
+import ./exercises { Terms }
+import ./helpers/actions { hand_in_as, meadow_terms }
+import ./helpers/camps { Camp, open_review, open_sheet }
 import ./helpers/samples { backward_with_a_slip, east_for_west, triangle }
 import ./main { play }
-import ./my_sheets { history_of }
-import ./review_screen { open_review }
-import ./reviews { Camp }
 
 with scenarios, test_tabs
-
-// Ann has yet to hand anything in.
-fn new_camp() -> Camp {
-  ((ida, _), (ann, ann_id)) = (invited("ida", :instructor), invited("ann"))
-  Camp { ida, ann, ann_id, meadow: set_meadow(ida) }
-}
-
-fn hand_in(camp: Camp, legs: Str, stride: Stride) {
-  seen = Seen.of(history_of(camp.ann, camp.meadow).revision)
-  camp.ann.send(Server.my_sheets.hand_in(camp.meadow, seen, walked(legs, stride: stride), ""))
-}
-
-fn open_sheet(camp: Camp) -> BrowserTab { camp.ann.open_tab("/sheets/{camp.meadow}") }
 
 // Presses the button, and returns the rows below the headings, just as they're written.
 fn download(tab: BrowserTab, version: Int = 1) -> List<Text> {
@@ -47,10 +30,10 @@ const triangle_rows: List<Text> = [
 
 test "once a version is handed in, its student and the instructor get the same file" {
   play(() => {
-    camp = new_camp()
+    camp = Camp.without_sheet()
     tab = open_sheet(camp)
     expect tab.is_visible("You haven't handed in this loop yet.") and not tab.is_visible("Download")
-    hand_in(camp, "090/40 180/30 N53.1W/50", 1.00)
+    hand_in_as(camp.ann, camp.meadow, "090/40 180/30 N53.1W/50")
     tab.reload()
     expect download(tab) == triangle_rows
     expect download(open_review(camp)) == triangle_rows
@@ -71,8 +54,8 @@ test "a leg is marked returned by the last decision about its version" {
 
 test "halves are rounded away from zero" {
   play(() => {
-    camp = new_camp()
-    hand_in(camp, "030/41 270/41 150/41", 0.75)
+    camp = Camp.without_sheet()
+    hand_in_as(camp.ann, camp.meadow, "030/41 270/41 150/41", stride: 0.75)
     expect download(open_sheet(camp)) == [
       "1,30.0,41,30.75,15.38,26.63,",
       "2,270.0,41,30.75,-15.38,26.63,",
@@ -83,8 +66,8 @@ test "halves are rounded away from zero" {
 
 test "long legs have no thousands separator, in any language" {
   play(() => {
-    camp = new_camp()
-    hand_in(camp, "270/9999 090/5000 090/4999", 3.00)
+    camp = Camp.without_sheet()
+    hand_in_as(camp.ann, camp.meadow, "270/9999 090/5000 090/4999", stride: 3.00)
 
     // A language has to be set before a page loads. The first tab signs Ann's browser in.
     open_sheet(camp).close()
@@ -101,9 +84,9 @@ test "long legs have no thousands separator, in any language" {
 
 // Leg 2 is a suspect and off the course, and Ida has returned legs 2 and 4.
 fn slip_returned() -> Camp {
-  camp = new_camp()
+  camp = Camp.without_sheet()
   camp.set_course(meadow_course())
-  hand_in(camp, backward_with_a_slip, 0.80)
+  hand_in_as(camp.ann, camp.meadow, backward_with_a_slip, stride: 0.80)
   camp.ida.send(camp.deciding(:returned([1, 3])))
   camp
 }
@@ -128,7 +111,7 @@ test "the instructor's file has every remark, and the student's only says what w
 test "the file is of the version on show, and downloading it changes nothing" {
   play(() => {
     camp = slip_returned()
-    hand_in(camp, "270/50 180/100 060/101 323/63", 0.80)
+    hand_in_as(camp.ann, camp.meadow, "270/50 180/100 060/101 323/63", stride: 0.80)
     earlier = camp.review()
     is_student = each(false, true)
     tab = if is_student { open_sheet(camp) } else { open_review(camp) }
@@ -186,9 +169,9 @@ test "a version that isn't compared with the course has no off legs" {
 test "the longest loop has all of its legs in the file" {
   set_time_limit(2m)
   play(() => {
-    camp = new_camp()
+    camp = Camp.without_sheet()
     camp.set_course(measured("270/1 ".repeat(60)))
-    hand_in(camp, "270/9999 ".repeat(60), 3.00)
+    hand_in_as(camp.ann, camp.meadow, "270/9999 ".repeat(60), stride: 3.00)
     rows = download(open_review(camp))
     expect rows.size == 60 and rows[59] == "60,270.0,9999,29997.00,-1799820.00,0.00,Off course"
   })

@@ -2,10 +2,10 @@
 import test_tabs { BrowserTab, css, role }
 import server/scenarios { becomes_true }
 import ./helpers/accounts { open_on_device }
+import ./helpers/actions { hand_in_as }
+import ./helpers/camps { Camp, open_sheet }
+import ./helpers/screens { figures }
 import ./main { play }
-import ./my_sheets { hand_in_as }
-import ./reviews { Camp }
-import ./sheet_screen { figures }
 
 with scenarios, test_tabs
 
@@ -48,7 +48,7 @@ test "a phone's review names the version when it opens, when one arrives and whe
 test "the newest of 20 versions is named, and the keys reach the others" {
   play(() => {
     camp = camp_with(20)
-    tab = camp.ann.open_tab("/sheets/{camp.meadow}")
+    tab = open_sheet(camp)
     tab.resize(each(320, 1280), 800)
     expect_on_show(tab, 20)
     tab.press_in("Correct it", "tab")
