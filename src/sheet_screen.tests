@@ -9,6 +9,7 @@ import ./helpers/camps { Camp, open_sheet }
 import ./helpers/samples { east_for_west, mended }
 import ./helpers/screens { drawn, figures, table_row }
 import ./main { play }
+import ./people
 
 with scenarios, test_tabs
 
@@ -74,6 +75,48 @@ test "a decision that was changed is still listed, but only the newest says whic
       == ["ann handed in version 1", "ida returned leg 1", "Admin returned leg 3"]
     expect tab.is_visible("Admin asks you to walk leg 3 again.")
     expect tab.texts(css(".plot .marked")) == ["3"]
+  })
+}
+
+test "the sheet and the form both give the instructions, and a return until it's answered" {
+  play(() => {
+    camp = Camp()
+    camp.change_terms(Terms { ..meadow_terms, instructions: "Start at the gate." })
+    camp.ida.send(camp.deciding(:returned([1]), comment: "Take a back bearing."))
+    (sheet, form) = (open_sheet(camp), camp.ann.open_tab("/sheets/{camp.meadow}/hand-in"))
+    for tab in [camp.ida.open_tab("/exercises/{camp.meadow}"), sheet, form] {
+      expect tab.is_visible("Start at the gate.")
+    }
+
+    for tab in [sheet, form] {
+      expect tab.texts(css(".alert.warning :is(strong, p)"))
+        == ["ida asks you to walk leg 2 again.", "Take a back bearing."]
+    }
+
+    hand_in_as(camp.ann, camp.meadow, mended)
+    for tab in [sheet, form] {
+      tab.reload()
+      expect tab.count(css(".alert")) == 0
+    }
+
+    expect form.is_visible("Only leg 2 can be changed.")
+  })
+}
+
+test "a student who is made an instructor sees their sheet as before, and can't add to it" {
+  play(() => {
+    camp = Camp()
+    signed_in("admin").send(Server.people.set_role(camp.ann_id, :instructor))
+    tab = camp.ann.open_tab("/")
+    tab.click("Your own sheet")
+    expect tab.texts(css("[role=tab][aria-selected=true]")) == ["Version 1"]
+    expect tab.count(css(".marked, .alternative, .suspect, .finding")) == 0
+    expect not tab.is_visible("Correct it")
+    tab.click("Download")
+    expect tab.downloads()[0].text().lines()[2] == "2,180.0,30,30.00,40.00,-30.00,"
+
+    tab.visit("/sheets/{camp.meadow}/hand-in")
+    expect tab.is_visible("You can't hand in another version of this sheet.")
   })
 }
 
