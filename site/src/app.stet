@@ -14,13 +14,14 @@ import ./reset_screens
 import ./results_screen
 import ./review_screen
 import ./sheet_screen
+import ./sign_out
 import ./welcome { Welcome }
 
 // Only an instructor's review draws a bearing reversed, so no student's screen hints at a suspect.
 claim never uses Bearing.reversed except [review_screen.ReviewScreen]
 
 // Signing out erases what's been typed, so no screen does it without the warning.
-claim never uses Server.sign_out except [layout.sign_out]
+claim never uses Server.sign_out except [sign_out.sign_out]
 
 // Students borrow their instructors' laptops, and a draft of a course holds all of its figures.
 const config = site.Config { erase_unsent_at_sign_out: true }

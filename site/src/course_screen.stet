@@ -8,7 +8,8 @@ import widgets/toasts
 import ../../share/bearing { Bearing }
 import ../../share/course { BearingLimit, Course, CourseLeg, CourseLegs, Distance, DistanceLimit }
 import ../../src/courses
-import ./layout { BackLink, Field, Shell }
+import ./controls { BackLink, Field }
+import ./layout { Shell }
 import ./leg_form { LegFields, LegList, Preview, focus_after }
 import ./plot { CoursePlot, Legend }
 import ./sheet_parts { Gap }

@@ -4,7 +4,8 @@ import editing { Draft }
 import router
 import widgets/dialog
 import ../../src/exercises { Terms }
-import ./layout { BackLink, Field, Shell }
+import ./controls { BackLink, Field }
+import ./layout { Shell }
 
 view NewExerciseScreen() at "/new-exercise" in Shell {
   var draft = Draft<Terms>.blank()

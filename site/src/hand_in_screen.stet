@@ -1,8 +1,9 @@
 // The screen on which a student hands in a version. Its form is in entry.stet.
 import ../../src/my_sheets
+import ./controls { BackLink }
 import ./entry { EntryForm }
-import ./layout { BackLink, Shell }
-import ./sheet_screen { Instructions, ReturnNotice }
+import ./layout { Shell }
+import ./sheet_parts { Instructions, ReturnNotice }
 
 view HandInScreen(id: Text) at "/sheets/{id}/hand-in" in Shell {
   live sheet = await Server.my_sheets.one(id)

@@ -1,4 +1,4 @@
-// What the screens share.
+// The layouts that go around the screens.
 import drafts
 import icons { Icon }
 import router
@@ -6,6 +6,7 @@ import widgets/dialog
 import widgets/toasts
 import ../../src/account
 import ./sign_in { SignInAgain }
+import ./sign_out { sign_out }
 
 // Goes around every screen.
 pub view Layout(children: view()) {
@@ -58,28 +59,4 @@ pub view Shell(children: view()) in Layout {
   </div>
   <dialog.ConfirmDialog/>
   <toasts.ToastList/>
-}
-
-// Signing out erases every draft in this browser. Only a loop's form and a course's keep one.
-pub fn sign_out() {
-  if not drafts.all.is_empty() {
-    is_sure = await dialog.confirm(
-      "Your unsaved typing will be lost",
-      detail: "Signing out erases any loop or course that's been typed in this browser and not saved.",
-      accept: "Sign out anyway",
-      is_destructive: true,
-    )
-    if not is_sure { return }
-  }
-
-  Server.sign_out("/")
-}
-
-// An input and its label. If what's typed is refused, Stet puts the reason after the label, inside
-// the div.
-pub view Field(label: Str, ...input) {<div><label>{label} <input .../></label></div>}
-
-// A link to the screen that this one was opened from.
-pub view BackLink(children: view(), ...a) {
-  <nav><a class="back" ...><Icon name={icons.arrow_left}/>children()</a></nav>
 }

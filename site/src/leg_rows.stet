@@ -3,7 +3,7 @@ import fields
 import extra/data_table { Column, Query }
 import ../../share/traverse { Leg, max_legs }
 import ../../src/history { History }
-import ./sheet_parts { returned_legs }
+import ./returns { returned_legs }
 import ./words
 
 // `was_bearing` and `was_paces` are the figures in the version before, if those were different.

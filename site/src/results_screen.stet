@@ -5,11 +5,11 @@ import extra/data_table { DataTable, FilterOption }
 import widgets/relative_time { RelativeTime }
 import ../../src/results { Results }
 import ../../src/sheet { Status }
-import ./layout { BackLink, Shell }
+import ./controls { BackLink }
+import ./layout { Shell }
 import ./plot { Thumbnail }
 import ./result_rows { ResultRow }
-import ./sheet_parts { StatusBadges }
-import ./sheet_screen { Instructions }
+import ./sheet_parts { Instructions, StatusBadges }
 import ./words
 
 view ResultsScreen(id: Text) at "/exercises/{id}" in Shell {

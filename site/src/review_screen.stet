@@ -2,10 +2,11 @@
 import ../../src/comparison { Match }
 import ../../src/results
 import ../../src/reviews { Review }
+import ./controls { BackLink }
 import ./course_check { CourseNotice, CourseTable }
 import ./decision_form { DecisionForm }
 import ./finding_notice { FindingNotice }
-import ./layout { BackLink, Shell }
+import ./layout { Shell }
 import ./plot { Legend, Plot }
 import ./review_legs { ReviewedLegs, leg_ticks, leg_trial }
 import ./sheet_parts { Closure, Logbook, StatusBadges, StrideLine, VersionTabs }

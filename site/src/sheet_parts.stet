@@ -1,12 +1,31 @@
-// The parts of a sheet that its student and the instructors both see.
+// The parts of a sheet that several screens show. Students see these, so none has a secret.
 import avatar { Avatar }
 import icons { Icon }
 import locale
 import widgets/tabs
 import ../../share/traverse { Meters, Offset, Traverse }
-import ../../src/history { History, ShownVersion }
+import ../../src/exercise { Brief }
+import ../../src/history { History }
 import ../../src/sheet { Status }
+import ./returns { Return }
 import ./words
+
+pub view Instructions(exercise: Brief) {
+  if not exercise.instructions.is_blank() { <p class="remarks">{exercise.instructions}</p> }
+}
+
+// This is only there until the return is answered.
+pub view ReturnNotice(history: History) {
+  newest = history.versions.last() else return
+  Return { legs, instructor, comment } = returns.of(newest) else return
+
+  <div class="alert warning">
+    <div>
+      <strong>"{instructor} asks you to walk {words.legs(legs)} again."</strong>
+      if not comment.is_blank() { <p class="remarks">{comment}</p> }
+    </div>
+  </div>
+}
 
 pub view StatusBadges(status: Status, is_late: Bool) {
   <span class="badges">
@@ -78,11 +97,6 @@ pub view VersionTabs(history: History, on.download: Int, panel: view(Int)) {
     </button>
   </div>
   <tabs.Panel id="versions" class="stack">panel(@shown)</tabs.Panel>
-}
-
-// The legs that the last decision about a version returned.
-pub fn returned_legs(version: ShownVersion) -> List<Int> {
-  if version.decisions.last()?.verdict is some(:returned(legs)) { legs } else { [] }
 }
 
 // Every version and decision, in the order that they came.

@@ -1,14 +1,17 @@
 // A student's own sheet, with every version that they've handed in.
 import extra/data_table
 import ../../src/account
-import ../../src/exercise { Brief }
 import ../../src/sheet { Status }
 import ../../src/history { History }
 import ../../src/my_sheets
-import ./layout { BackLink, Shell }
+import ./controls { BackLink }
+import ./layout { Shell }
 import ./leg_rows { LegCell }
 import ./plot { Legend, Plot }
-import ./sheet_parts { Closure, Logbook, StatusBadges, StrideLine, VersionTabs, returned_legs }
+import ./returns { returned_legs }
+import ./sheet_parts {
+  Closure, Instructions, Logbook, ReturnNotice, StatusBadges, StrideLine, VersionTabs,
+}
 import ./version_file
 import ./words
 
@@ -48,23 +51,6 @@ table next_step(status: Status) -> Str {
   :not_handed_in => "Enter your loop"
   :returned      => "Enter the new figures"
   else           => "Correct it"
-}
-
-pub view Instructions(exercise: Brief) {
-  if not exercise.instructions.is_blank() { <p class="remarks">{exercise.instructions}</p> }
-}
-
-pub view ReturnNotice(history: History) {
-  decision = history.versions.last()?.decisions.last() else return
-
-  if decision.verdict is :returned(legs) {
-    <div class="alert warning">
-      <div>
-        <strong>"{decision.instructor} asks you to walk {words.legs(legs)} again."</strong>
-        if not decision.comment.is_blank() { <p class="remarks">{decision.comment}</p> }
-      </div>
-    </div>
-  }
 }
 
 view OwnVersion(history: History, at: Int) {

@@ -4,7 +4,7 @@ import csv
 import ../../share/bearing { Degrees }
 import ../../share/traverse { Meters }
 import ../../src/history { ShownVersion }
-import ./sheet_parts { returned_legs }
+import ./returns { returned_legs }
 
 // A student's screen has no suspects or off legs to pass, so their file can't give any away.
 pub fn download(
