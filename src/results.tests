@@ -1,4 +1,5 @@
 import calls { Edit }
+import csv
 import test_tabs { BrowserTab, css }
 import time
 import server/scenarios { TestClient, wait }
@@ -30,6 +31,9 @@ test "each student's newest version is listed, starting with the one that has wa
       "Not handed in||||",
     ]
 
+    expect ["danger", "success", "warning"].map(tone => tab.texts(css("tbody td > .{tone}")))
+      == [["Unexplained gap"], ["Closes"], ["Suspect leg 2"]]
+
     // Cy's loop is 60 m tall and drawn as 328, and it ends 20 m north of its start.
     expect drawn(tab, "tbody tr:first-child .gap") == "123.3 274.7 123.3 384"
 
@@ -57,6 +61,43 @@ test "the table can be downloaded for a gradebook" {
       "ann,ann@example.com,Returned,No,1,60.02,50.1,Suspect leg 2,",
       "di,di@example.com,Not handed in,No,,,,,",
     ]
+  })
+}
+
+// The cells of the spreadsheet's rows, below its headings.
+fn downloaded_rows(tab: BrowserTab) -> List<List<Text>> {
+  tab.click("Download")
+  file = tab.downloads().last() else panic("nothing was saved")
+  csv.rows(file.text(), ',')[1..]
+}
+
+test "the spreadsheet has the rows that the table shows, in its order" {
+  play(() => {
+    camp = Camp()
+    (bo, cy, _) = (joined("bo"), joined("cy"), joined("di"))
+    hand_in_as(bo, camp.meadow, "000/52 090/50 180/48 270/50")
+    hand_in_as(cy, camp.meadow, "000/150 090/50 180/50 270/50")
+    tab = camp.ida.open_tab("/exercises/{camp.meadow}")
+    tab.click("Gap")
+    expect [1, 2, 3, 4].map(number => table_row(tab, number)[3])
+      == ["4.00 m", "60.02 m", "100.00 m", ""]
+    expect tab.texts(css(".student")) == ["bo", "ann", "cy", "di"]
+    expect downloaded_rows(tab).map(cells => cells[0]) == ["bo", "ann", "cy", "di"]
+
+    tab.type("Search", "Closes")
+    expect downloaded_rows(tab).map(cells => cells[0]) == ["bo"]
+  })
+}
+
+test "a name in the spreadsheet is never a formula, and keeps its comma and its accents" {
+  play(() => {
+    admin = signed_in("admin")
+    admin.send(Server.people.invite("=1+1", "sum@example.com", :student))
+    admin.send(Server.people.invite("Lee, Zoë", "lee@example.com", :student))
+    tab = admin.open_tab("/exercises/{set_meadow(admin)}")
+    tab.click("Download")
+    lines = tab.downloads()[0].text().lines().map(line => Text(line))
+    expect lines[1].starts_with(`"'=1+1",`) and lines[2].starts_with(`"Lee, Zoë",`)
   })
 }
 
