@@ -1,28 +1,35 @@
 // The rows of the table of a class's results, on the screen and in a spreadsheet.
 import csv
 import fields
-import ../../share/traverse { Meters, Percent }
+import ../../share/traverse { Meters, Percent, Traverse }
 import ../../src/comparison { Summary }
 import ../../src/results { Newest, StudentResult }
 import ../../src/sheet { Status }
+import ./csv_file
 import ./words
 
+// All that a row shows. The fields from `versions` on are about the newest version, if there is
+// one.
 pub data ResultRow {
   id: Text,
   name: Text,
   email: Text,
   status: Status,
-  is_late: Bool,
-  lateness: Text,  // The badge's word, since the table's search doesn't read a Bool.
+  lateness: Text?,  // The badge's word, since the table's search doesn't read a Bool.
   versions: Int?,
   gap: Meters?,
   error: Percent?,
   finding: Text,
   course: Text,
   handed_in: Moment?,
+  traverse: Traverse?,
+  tone: Literal?,
 }
 
-pub ResultRow is fields.Fields
+// These are only drawn, so the table needn't read them to sort or search.
+pub ResultRow is fields.Fields { skip traverse, tone }
+
+pub fn ResultRow.is_late(self) -> Bool { @lateness is not none }
 
 pub fn ResultRow.new(student: StudentResult) -> ResultRow {
   StudentResult { id, name, email, status, is_late, newest } = student
@@ -31,14 +38,15 @@ pub fn ResultRow.new(student: StudentResult) -> ResultRow {
     name,
     email,
     status,
-    is_late,
-    lateness: if is_late { words.late } else { "" },
+    lateness: if is_late { words.late } else { none },
     versions: newest?.number,
     gap: newest?.traverse.gap(),
     error: newest?.traverse.gap_percent(),
     finding: if newest is some(version) { finding(version) } else { "" },
     course: if newest?.comparison is some(summary) { against_course(summary) } else { "" },
     handed_in: newest?.handed_in,
+    traverse: newest?.traverse,
+    tone: newest.map(version => words.tone(version.closes, version.suspects)),
   }
 }
 
@@ -67,23 +75,25 @@ const headings: List<Text> = [
   "Course",
 ]
 
+// Students choose their own names, so these cells are quoted, and none is left as a formula.
 pub fn spreadsheet(rows: [ResultRow]) -> Text {
-  var writer = csv.Writer.for_people(',', [:words, :words])
-  writer.write_row(headings)
-  for row in rows {
-    writer.write_row([
-      row.name,
-      row.email,
-      words.status(row.status),
-      if row.is_late { "Yes" } else { "No" },
-      row.versions.map(count => "{count}") else "",
-      row.gap.map(gap => "{gap}") else "",
-      row.error.map(error => "{error}") else "",
-      row.finding,
-      row.course,
-    ])
-  }
+  csv_file.text(
+    csv.Writer.for_people(',', [:words, :words]),
+    headings,
+    rows.map(row => row.cells()),
+  )
+}
 
-  // Without the byte-order mark, Excel garbles names that have accents.
-  "\u{feff}{writer.take_text()}"
+fn ResultRow.cells(self) -> List<Text> {
+  [
+    @name,
+    @email,
+    words.status(@status),
+    if @is_late() { "Yes" } else { "No" },
+    @versions.map(count => "{count}") else "",
+    @gap.map(gap => "{gap}") else "",
+    @error.map(error => "{error}") else "",
+    @finding,
+    @course,
+  ]
 }

@@ -66,7 +66,7 @@ view ResultsTable(results: Results) {
 
   <DataTable table={@table} label="Students" empty="No students have joined yet.">
     view cell(row, field) {
-      <ResultCell results={results} row={row} field={field}/>
+      <ResultCell exercise_id={results.exercise.id} row={row} field={field}/>
     }
     view buttons() {
       <button on.click={download()}><Icon name={icons.download}/>"Download"</button>
@@ -74,29 +74,23 @@ view ResultsTable(results: Results) {
   </DataTable>
 }
 
-view ResultCell(results: Results, row: ResultRow, field: Str) {
-  live newest = results.students.first_where(student => student.id == row.id)?.newest
-
-  if field == "name" {
-    if @newest is none {
-      <span class="student">{row.name}</span>
-    } else {
-      <a class="student row-link" href="/exercises/{results.exercise.id}/sheets/{row.id}">
-        {row.name}
-      </a>
+view ResultCell(exercise_id: Str, row: ResultRow, field: Str) {
+  match field {
+    "name" => {
+      if row.versions is none {
+        <span class="student">{row.name}</span>
+      } else {
+        <a class="student row-link" href="/exercises/{exercise_id}/sheets/{row.id}">{row.name}</a>
+      }
+      <small class="muted">{row.email}</small>
     }
-    <small class="muted">{row.email}</small>
-  } else if field == "status" {
-    <StatusBadges status={row.status} is_late={row.is_late}/>
-  } else if @newest is some(version) {
-    match field {
-      "loop" => <Thumbnail traverse={version.traverse}/>
-      "gap" => "{words.meters(version.traverse.gap())}"
-      "error" => "{version.traverse.gap_percent()}%"
-      "finding" => <span class={words.tone(version.closes, version.suspects)}>{row.finding}</span>
-      "course" => "{row.course}"
-      "versions" => "{version.number}"
-      else => <RelativeTime at={version.handed_in} is_past={true}/>
-    }
+    "loop" => if row.traverse is some(traverse) { <Thumbnail traverse={traverse}/> }
+    "status" => <StatusBadges status={row.status} is_late={row.is_late()}/>
+    "gap" => if row.gap is some(gap) { "{words.meters(gap)}" }
+    "error" => if row.error is some(error) { "{error}%" }
+    "finding" => if row.tone is some(tone) { <span class={tone}>{row.finding}</span> }
+    "course" => "{row.course}"
+    "versions" => if row.versions is some(count) { "{count}" }
+    else => if row.handed_in is some(at) { <RelativeTime at={at} is_past={true}/> }
   }
 }

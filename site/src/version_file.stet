@@ -4,6 +4,7 @@ import csv
 import ../../share/bearing { Degrees }
 import ../../share/traverse { Meters }
 import ../../src/history { ShownVersion }
+import ./csv_file
 import ./returns { returned_legs }
 
 // A student's screen has no suspects or off legs to pass, so their file can't give any away.
@@ -68,10 +69,5 @@ const headings: List<Text> = [
 // No cell has words that someone typed, so none can be a formula. `for_people` would quote every
 // row that has a minus sign, and a spreadsheet may be set to read what's quoted as text.
 fn spreadsheet(cells: [List<Text>]) -> Text {
-  var writer = csv.Writer.for_programs(',')
-  writer.write_row(headings)
-  for row in cells { writer.write_row(row) }
-
-  // It has a byte-order mark, as the results' spreadsheet does.
-  "\u{feff}{writer.take_text()}"
+  csv_file.text(csv.Writer.for_programs(','), headings, cells)
 }
