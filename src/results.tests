@@ -1,7 +1,6 @@
 import calls { Edit }
 import csv
 import test_tabs { BrowserTab, css }
-import time
 import server/scenarios { TestClient, wait }
 import ../share/course { meadow_course }
 import ./exercises { Terms }
@@ -9,7 +8,7 @@ import ./helpers/accounts { invited, joined, signed_in }
 import ./helpers/actions { deciding, hand_in_as, meadow_terms, set_meadow }
 import ./helpers/camps { Camp, busy_camp }
 import ./helpers/samples {
-  at_the_limits, doubtful, east_for_west, mended, miscounted, over_the_limits, triangle,
+  at_the_limits, doubtful, east_for_west, mended, miscounted, over_the_limits, today_at, triangle,
 }
 import ./helpers/screens { drawn, table_row }
 import ./main { play }
@@ -147,9 +146,6 @@ test "a late sheet is marked in the table, the spreadsheet and its student's lis
     expect ann.open_tab("/").is_visible("Late")
   })
 }
-
-// A time on the day that a scene starts.
-fn today_at(clock: Str) -> Moment { time.parse("2027-03-01T{clock}Z") else panic("not a time") }
 
 fn hand_in_at(clock: Str, student: TestClient, exercise_id: Str) {
   wait(today_at(clock) - Clock.now())

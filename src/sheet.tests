@@ -1,5 +1,5 @@
 import ../share/traverse { walked }
-import ./helpers/samples { decision, mended, slipped, version }
+import ./helpers/samples { decision, mended, slipped, today_at, version }
 
 fn decided(take verdict: Verdict) -> Sheet {
   Sheet { versions: [version(slipped)], decisions: [decision(1, verdict)] }
@@ -68,8 +68,16 @@ test "the newest decision counts" {
   expect sheet.status() is :returned and sheet.scope() == :legs([0, 2])
 }
 
-test "a first version that comes just on the due time isn't late" {
-  (sheet, came) = (decided(:accepted), Moment.epoch())
-  expect not sheet.is_late(came) and sheet.is_late(came - 1ms)
-  expect not sheet.is_late(none) and not Sheet {}.is_late(came - 1ms)
+test "a first version is late only if it comes in a later minute than its due time" {
+  (due, came, is_late) = each(
+    ("09:05:00", "09:05:00", false),
+    ("09:05:00", "09:05:59.999", false),
+    ("09:05:00", "09:06:00", true),
+    ("09:05:29.999", "09:05:30", false),
+    ("09:05:59.999", "09:06:00", true),
+  )
+  var sheet = decided(:accepted)
+  sheet.versions[0].handed_in = today_at(came)
+  expect sheet.is_late(today_at(due)) == is_late
+  expect not sheet.is_late(none) and not Sheet {}.is_late(today_at(due))
 }

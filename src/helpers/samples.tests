@@ -1,4 +1,5 @@
 // Loops and other values that several files' tests use. A loop's legs are bearing/paces.
+import time
 import ../../share/traverse { walked }
 import ../sheet { Decision, Verdict, Version }
 import ../tolerance { Amount, Tolerance }
@@ -19,6 +20,9 @@ pub const turned = "12/80 102/40 155/50 252/81"
 pub const stretched = "0/100 90/50 143/63 240/101"
 pub const triangle = "90/40 180/30 306.9/50"
 pub const miscounted = "2/80 90/60 143/50 240/81"
+
+// A time on the day that a scene starts.
+pub fn today_at(clock: Str) -> Moment { time.parse("2027-03-01T{clock}Z") else panic("not a time") }
 
 pub fn percent(amount: Amount) -> Tolerance { Tolerance { amount, unit: :percent } }
 pub fn meters(amount: Amount) -> Tolerance { Tolerance { amount, unit: :meters } }
