@@ -58,18 +58,18 @@ view CourseScreen(id: Text) at "/exercises/{id}/course" in Shell {
 }
 
 view CourseForm(id: Str, saved: Course?) {
-  live decision = calls.deciding_on(saved)
+  live on_screen = calls.deciding_on(saved)
 
   // A saved leg is only known by its position, so what's typed can't be merged into someone else's
   // legs. The form starts over from theirs, and the draft that it had is listed to copy.
   live saved_legs = saved?.legs.map(leg => "{leg.bearing}/{leg.distance}").join(" ") else ""
 
-  // allow(unchecked-edit): `decision` notices anyone else's change.
+  // allow(unchecked-edit): `on_screen` notices anyone else's change.
   var draft = Draft.of(starting_from(saved))
 
   fn save(entered: CourseEntry) {
     course = entered.course() else fail calls.invalid("Fill in every leg.")
-    await Server.courses.set(id, @decision.seen, course)
+    await Server.courses.set(id, @on_screen.seen, course)
   }
 
   fn leave(news: Str) {
@@ -101,7 +101,7 @@ view CourseForm(id: Str, saved: Course?) {
                 accept: "Remove",
                 is_destructive: true,
               ) {
-                await Server.courses.remove(id, @decision.seen)
+                await Server.courses.remove(id, @on_screen.seen)
                 leave("The course has been removed.")
               }
             }

@@ -11,7 +11,7 @@ import ./words
 type Outcome = accepted | returned
 
 pub view DecisionForm(review: Review, ticked: [Int], on.decide) {
-  live decision = calls.deciding_on(review.basis)
+  live on_screen = calls.deciding_on(review.basis)
   live status = review.history.status
 
   // Returns false if the instructor thinks better of it.
@@ -23,7 +23,7 @@ pub view DecisionForm(review: Review, ticked: [Int], on.decide) {
     }
 
     Review { exercise, student_id, student, .. } = review
-    await Server.reviews.decide(exercise.id, student_id, @decision.seen, verdict, comment)
+    await Server.reviews.decide(exercise.id, student_id, @on_screen.seen, verdict, comment)
     toasts.show("{student}'s sheet has been {outcome.name}.", kind: :success)
     true
   }

@@ -40,18 +40,18 @@ fn Entry.traverse(self) -> Traverse? {
 pub view EntryForm(sheet: OwnSheet) {
   live id = sheet.exercise.id
   live returned: List<Int> = if sheet.scope is :legs(legs) { legs } else { [] }
-  live decision = calls.deciding_on(sheet.history.revision)
+  live on_screen = calls.deciding_on(sheet.history.revision)
 
   // A saved leg is only known by its position, so what's typed can't be merged into a newer
   // version. Each version has a draft of its own, and an older one is listed for them to copy.
   live number = sheet.history.versions.size + 1
 
-  // allow(unchecked-edit): Handing in overwrites nothing, and `decision` notices other changes.
+  // allow(unchecked-edit): Handing in overwrites nothing, and `on_screen` notices other changes.
   var draft = Draft.of(starting_from(sheet.history))
 
   fn hand_in(entered: Entry) {
     traverse = entered.traverse() else fail calls.invalid("Fill in your stride and every leg.")
-    await Server.my_sheets.hand_in(@id, @decision.seen, traverse, entered.note)
+    await Server.my_sheets.hand_in(@id, @on_screen.seen, traverse, entered.note)
   }
 
   <div class="workbench">

@@ -29,12 +29,12 @@ view NewExerciseScreen() at "/new-exercise" in Shell {
 
 view EditExerciseScreen(id: Text) at "/exercises/{id}/edit" in Shell {
   live terms = await Server.exercises.terms(id)
-  live decision = calls.deciding_on(@terms)
+  live on_screen = calls.deciding_on(@terms)
   var draft = Draft.of(@terms)
 
   fn delete() {
     if await dialog.confirm("Delete {@terms.title}?", accept: "Delete", is_destructive: true) {
-      await Server.exercises.delete(id, @decision.seen)
+      await Server.exercises.delete(id, @on_screen.seen)
       router.push("/")
     }
   }
