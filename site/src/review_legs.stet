@@ -2,6 +2,7 @@
 import extra/data_table { Column }
 import ../../share/traverse { Leg, Traverse }
 import ../../src/history { History }
+import ../../src/reviews { Review }
 import ../../src/suspects { Finding }
 import ./course_check { OffBadge }
 import ./leg_rows { LegCell, LegRow, all_on_one_page }
@@ -41,22 +42,15 @@ pub helper leg_trial(traverse: Traverse, finding: Finding) {
   }
 }
 
-pub view ReviewedLegs(
-  history: History,
-  at: Int,
-  finding: Finding,
-  off: [Int],
-  ticks: leg_ticks,
-  trial: leg_trial,
-) {
-  live rows = leg_rows.of(history, at)
+pub view ReviewedLegs(review: Review, at: Int, off: [Int], ticks: leg_ticks, trial: leg_trial) {
+  live rows = leg_rows.of(review.history, at)
   live earlier = data_table.table(@rows, row => row.id, columns(), all_on_one_page)
 
   // A table is a helper, which an expression can't choose.
-  if at == history.versions.size - 1 {
-    <LegsTable table={ticks.table} finding={finding} off={off} trial={trial}/>
+  if at == review.history.versions.size - 1 {
+    <LegsTable table={ticks.table} finding={review.findings[at]} off={off} trial={trial}/>
   } else {
-    <LegsTable table={@earlier} finding={finding} off={off} trial={trial}/>
+    <LegsTable table={@earlier} finding={review.findings[at]} off={off} trial={trial}/>
   }
 }
 

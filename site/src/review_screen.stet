@@ -50,87 +50,79 @@ view NextWaiting(exercise_id: Str, other_than: Str) {
   }
 }
 
-// The ticks, the leg that's being tried and the comment all last when `at` changes.
+// Lays out a version's parts. The ticks, the leg that's being tried and the comment all last when
+// `at` changes.
 view ReviewedVersion(review: Review, at: Int) {
-  live version = review.history.versions[at]
+  live traverse = review.history.versions[at].traverse
   live finding = review.findings[at]
   live matched = match_of(review, at)
   live off = off_legs(review, at)
   live is_newest = at == review.history.versions.size - 1
   live ticks = leg_ticks(review.history)
-  live trial = leg_trial(@version.traverse, @finding)
+  live trial = leg_trial(@traverse, @finding)
 
-  <FindingNotice
-    traverse={@version.traverse}
-    finding={@finding}
-    tolerance={review.basis.tolerance}
-  />
+  <FindingNotice traverse={@traverse} finding={@finding} tolerance={review.basis.tolerance}/>
   if review.comparisons.get(at) is some(compared) { <CourseNotice comparison={compared}/> }
   <div class="workbench">
-    <ReviewedPlot review={review} at={at} trial={@trial}/>
+    <figure>
+      <ReviewedPlot review={review} at={at} trial={@trial}/>
+      <ReviewedLegend review={review} at={at} trial={@trial}/>
+    </figure>
     <div class="stack">
-      <Closure traverse={@version.traverse}/>
-      <ReviewedLegs
-        history={review.history}
-        at={at}
-        finding={@finding}
-        off={@off}
-        ticks={@ticks}
-        trial={@trial}
-      />
+      <Closure traverse={@traverse}/>
+      <ReviewedLegs review={review} at={at} off={@off} ticks={@ticks} trial={@trial}/>
       <div class="row">
         <StrideLine history={review.history} at={at}/>
         <p class="muted end">"Press a gap to draw that leg reversed."</p>
       </div>
       if @matched is some(matched) and review.basis.course is some(course) {
         <CourseTable found={matched} course={course}>
-          if @is_newest {
-            <button disabled={@off.is_empty()} on.click={@ticks.tick_only(@off)}>
-              "Tick the off legs"
-            </button>
-          }
+          if @is_newest { <TickOffLegs off={@off} ticks={@ticks}/> }
         </CourseTable>
       }
-      if not @version.note.is_blank() {
-        <p class="remarks">"{review.student} notes: " <i>{@version.note}</i></p>
+      <StudentNote student={review.student} note={review.history.versions[at].note}/>
+
+      // This is only hidden, so that a comment lasts while an earlier version is looked at.
+      <div hidden={not @is_newest}>
+        <DecisionForm review={review} ticked={@ticks.legs} on.decide={@ticks.tick_only([])}/>
+      </div>
+      if not @is_newest {
+        <p class="muted">
+          "This is an earlier version. Only the newest can be accepted or returned."
+        </p>
       }
-      <DecisionPanel review={review} ticks={@ticks} is_newest={@is_newest}/>
     </div>
   </div>
 }
 
 view ReviewedPlot(review: Review, at: Int, trial: leg_trial) {
   live traverse = review.history.versions[at].traverse
-  live suspects = review.findings[at].suspects
-  live matched = match_of(review, at)
-  live off = off_legs(review, at)
 
-  <figure>
-    <Plot
-      stride={@traverse.stride}
-      legs={@traverse.legs}
-      marked={@suspects}
-      alternative={trial.path}
-      course={@matched?.legs.map(leg => leg.measured) else []}
-      off={@off}
-    />
-    <Legend
-      marked={if @suspects.is_empty() { "" } else { "Suspect" }}
-      alternative={trial.leg.map(leg => "With leg {leg + 1} reversed") else ""}
-      has_course={@matched is not none}
-      has_off={not @off.is_empty()}
-    />
-  </figure>
+  <Plot
+    stride={@traverse.stride}
+    legs={@traverse.legs}
+    marked={review.findings[at].suspects}
+    alternative={trial.path}
+    course={match_of(review, at)?.legs.map(leg => leg.measured) else []}
+    off={off_legs(review, at)}
+  />
 }
 
-view DecisionPanel(review: Review, ticks: leg_ticks, is_newest: Bool) {
-  // This is only hidden, so that a comment lasts while an earlier version is looked at.
-  <div hidden={not is_newest}>
-    <DecisionForm review={review} ticked={ticks.legs} on.decide={ticks.tick_only([])}/>
-  </div>
-  if not is_newest {
-    <p class="muted">"This is an earlier version. Only the newest can be accepted or returned."</p>
-  }
+view ReviewedLegend(review: Review, at: Int, trial: leg_trial) {
+  <Legend
+    marked={if review.findings[at].suspects.is_empty() { "" } else { "Suspect" }}
+    alternative={trial.leg.map(leg => "With leg {leg + 1} reversed") else ""}
+    has_course={match_of(review, at) is not none}
+    has_off={not off_legs(review, at).is_empty()}
+  />
+}
+
+view TickOffLegs(off: [Int], ticks: leg_ticks) {
+  <button disabled={off.is_empty()} on.click={ticks.tick_only(off)}>"Tick the off legs"</button>
+}
+
+view StudentNote(student: Str, note: Str) {
+  if not note.is_blank() { <p class="remarks">"{student} notes: " <i>{note}</i></p> }
 }
 
 // This is none if there's no course, or the version has another number of legs.
