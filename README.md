@@ -1,23 +1,64 @@
 # Closing the Traverse
 
-A web app for a geology field camp. Students enter the bearings and paces of a loop that they've walked, and see its path and the gap where it should have closed. Instructors see which leg, if any, explains the gap by having been written backward. If they've entered the course as they measured it, they also see which legs are off it, and whether to check the declination or the stride. They then accept the sheet, or return particular legs to be walked again.
+This is a web app for a geology field camp. Students walk a loop, called a traverse, and note a compass bearing and a number of paces for each leg. As they enter those, the app draws their path and the gap where it should have closed. Instructors see which leg, if any, is a *suspect*, because it would explain the gap if its bearing was written backward. They then accept the sheet, or return particular legs to be walked again.
 
-    ADMIN_EMAIL=you@example.com ADMIN_PASSWORD=… stet run --watch
+## Try it
+Start the server from this folder. It saves its data in data/, and Ctrl-C stops it.
 
-Open http://127.0.0.1:8081, sign in with those, and set an exercise. "Add a course" then takes its measured legs. Students create their own accounts, with a code that's mailed to them, or printed if there are no mail settings. Under People, instructors invite and disable students, and admins make instructors. Admins can also demote or disable each other.
+    ADMIN_EMAIL=ida@example.com ADMIN_PASSWORD=meadow-compass stet run
 
+Once it says that it's listening, open http://127.0.0.1:8080. You'll take turns as Ida, an instructor, and Ann, a student.
+
+1. **Ida sets an exercise.** Sign in as `ida@example.com`, with the password `meadow-compass`. Press "Set an exercise", and enter the title `Meadow loop` and a tolerance of `2`, which allows a gap of 2% of the loop's length. Press "Set exercise", and then "Sign out".
+2. **Ann joins.** Press "Create an account", enter `ann@example.com`, the name `Ann` and the password `creek-notebook`, and press "Join". There are no mail settings, so the server prints her code in its terminal, on the line after "Your code to join". Enter it, and press "Join" again.
+3. **Ann hands in her loop.** Open "Meadow loop", press "Enter your loop", and enter a stride of `1.00` and these legs.
+
+   | Leg | Bearing | Paces |
+   |-|-|-|
+   | 1 | 090 | 40 |
+   | 2 | 180 | 30 |
+   | 3 | 233.1 | 50 |
+
+   She's shown a gap of 60.02 m in a loop of 120.00 m, and nothing about its cause. Press "Hand in", and then "Sign out".
+4. **Ida sees the suspect.** Sign in as Ida, open "Meadow loop", and press Ann's name. The review says:
+
+   > Leg 2 is a suspect. If leg 2 was 000° and not 180°, the gap is 0.03 m.
+
+5. **Ida returns that leg.** Tick leg 2, and press "Return leg 2". Ann's sheet now asks her to walk leg 2 again, and her form lets her change only that leg.
+
+## What else it does
+An instructor can enter an exercise's course as they measured it, with "Add a course", and change or remove it at any time. The review then shows which of a student's legs are off the course, and whether to check the declination or the stride.
+
+"Download", on a sheet or a review, saves the version on show as a spreadsheet of its legs and where each one ends. On an exercise's results, it saves a row for each student.
+
+Whoever creates an account is a student. Under People, instructors invite and disable students. An admin, such as Ida, is an instructor who also gives out roles, and admins can demote or disable each other.
+
+NOTES.md has the rest of the rules.
+
+## Caveats and limits
 **Where a student started, and which way they went, is a guess** from their bearings. Several slips can mislead it, and so can one reversed bearing on a rectangle or a thin triangle, or a course that goes out and back. The wrong legs may then be marked off, even on a faultless sheet, so look at the plot before you return any.
 
-"Download", on a sheet or a review, saves the version on show as a spreadsheet of its legs and where each one ends. **An instructor's file names the suspects and the off legs,** and has the same name as the student's, which doesn't. So have students download their own.
+**An instructor's file of a version names the suspects and the off legs,** and has the same name as the student's, which doesn't. So have students download their own.
 
-**Signing out erases whatever was typed in that browser and not saved,** and so does someone else's signing in there, once their page has loaded. "Sign out" warns first if a loop or a course would be lost. Until then, typing lasts through a reload or a lost connection. It may also go once a session has run out, when the site is next opened or reloaded, so sign in again on the screen that's still open to keep it. Closing the browser erases nothing, so sign out before you lend the device.
+**Signing out erases whatever was typed in that browser and not saved,** and so does someone else's signing in there, once their page has loaded. Until then, typing lasts through a reload or a lost connection. It may also go once a session has run out, when the site is next opened or reloaded, so sign in again on the screen that's still open to keep it. Closing the browser erases nothing, so sign out before you lend the device.
 
-NOTES.md has the rules. `stet prove` and `stet test` check them, and the tests need Node 22.15 or later, and Chromium.
+"Sign out" asks first, and can be canceled, exactly when the browser holds an unsaved loop or course, from any screen or tab. That includes one that's only listed to copy, or whose save was never confirmed. "Sign in with it", after setting a password, signs out too and asks in the same way.
+
+A student has their own figures, so nothing stops them from trying a reversal themselves. The app never tells them which to try, or whether it would pass.
+
+There are some smaller limits too:
+- "Next", on a review, goes back and forth between the two sheets that have waited longest, until one is decided.
+- The results' spreadsheet has only the rows that the search leaves.
+- A correction starts with a blank note, so an untouched form makes a new version if the last had a note.
+- Students with the same name look the same on the review, and so do their files' names.
+- "Download" may save nothing if the file's name is over about 255 bytes.
+- A long name on "Next" can make a review wider than a phone.
+- On a slow first load, "Sign in" may need a second press.
 
 ## What's proved
-The proofs cover what the server does with each call that doesn't crash, and the two parts of the page that are named below. They trust Stet's store and sign-in, and don't cover the network or the disk. That a form sends what was typed, and that a screen shows the answer, is only tested.
+`stet prove` checks the proofs, each of which holds for every input. They cover what the server does with each call that doesn't crash, and the two parts of the page that are named below. They trust Stet's store and sign-in, and don't cover the network or the disk. That a form sends what was typed, and that a screen shows the answer, is only tested.
 
-**What's saved.** These hold for every change that the server can make, and each change is checked against them too:
+**The saved data keeps its rules.** These hold for every change that the server can make, and each change is checked against them too:
 - No version or decision is ever changed or removed.
 - Only its student adds a version to a sheet, and never while it's accepted. After a return, only the returned legs can change, unless every leg was returned.
 - Only an instructor decides, in their own name, on the newest version of someone else's sheet. A return names at least one leg, and only legs that exist.
@@ -26,7 +67,7 @@ The proofs cover what the server does with each call that doesn't crash, and the
 
 On data that another build saved, only the last of those is checked. The server won't start if it's broken.
 
-**What's hidden.**
+**Secrets stay hidden from students.**
 - A student can open their own sheet, and only an instructor can open someone else's, a tolerance or a course.
 - When a student lists the exercises, opens their sheet, hands in a version or asks for their name, the answer doesn't depend on any tolerance, on anyone else's sheet, or on a course or whether there is one.
 - Setting, changing or deleting an exercise or a course, or deciding on a sheet, never copies one of those secrets to where a student could read it. An instructor can still type it there.
@@ -34,7 +75,7 @@ On data that another build saved, only the last of those is checked. The server 
 
 The second and third cover just the actions that they name, and not those for accounts. They don't cover how long an answer takes, or an open page noticing that something was saved.
 
-**Suspects.**
+**Suspects follow their rule.**
 - A leg is named as a suspect exactly when the gap is over the tolerance, and turning that bearing alone by 180° brings it within. The one that leaves the smallest gap comes first.
 - The allowed gap is the largest that would pass, and each "gap if reversed" is the gap with just that leg turned. Neither of those, nor the rounded closure error, contradicts whether the loop is said to close.
 - A review judges each version, and the class results each student's newest, by that exercise's tolerance as it is now.
@@ -42,7 +83,7 @@ The second and third cover just the actions that they name, and not those for ac
 
 Measuring a loop's gap and length, on which these rest, is only tested, against plain trigonometry and worked examples.
 
-**Courses.**
+**Versions are compared with the course by its rules.**
 - A version is compared exactly when it has as many legs as the course.
 - It's matched to the start and direction that score best, and ties go to forward and then to the lowest station. Going backward reverses the legs' order and turns each bearing. The score, which adds up the bearing differences without the largest, is only tested. The match may not be the way that the student really went.
 - A leg is marked off exactly when its bearing or distance differs from its matched course leg by more than the limit. The differences have the right sign and rounding, and never contradict the marks.
@@ -51,7 +92,7 @@ Measuring a loop's gap and length, on which these rest, is only tested, against 
 - A review compares each version, and the class results each student's newest, with that exercise's course as it is now. The suspects and the versions don't depend on the course.
 - An instructor can set or remove a course exactly when the saved one is still the one that they saw. It's saved just as it was sent, and changes no sheet, decision, tolerance or other course.
 
-**Sheets.**
+**Sheets are saved and sent as they are.**
 - The first screen is sent every exercise, each with how the person's own sheet for it stands.
 - A version or a decision is saved just as it was sent, and on no other sheet.
 - A student and their instructors are sent every version as it was kept, in order, each with all of its own decisions and no others.
@@ -60,7 +101,7 @@ Measuring a loop's gap and length, on which these rest, is only tested, against 
 - A version or a decision is refused if the sheet has changed since it was seen. So is a decision if the course or its limits have.
 - From an up-to-date screen, a student can always hand in a first version, or an answer to a return that changes only the returned legs. An instructor can always open someone else's sheet, and accept it or return any of its legs.
 
-**A version's file.**
+**A version's file has its figures.**
 - It has a row for each leg, in order, with the version's own bearing and paces, and the paces times the stride.
 - East and North add up the legs so far, and only the total is rounded, to the nearest centimeter, halves away from zero. The last row has the totals that the gap is measured from.
 - Making and saving the file never calls the server.
@@ -68,31 +109,35 @@ Measuring a loop's gap and length, on which these rest, is only tested, against 
 How far each leg goes east and north is only tested. It uses sines to six decimals, so now and then a position is a centimeter from what a calculator gives, or more on a loop of over 20 km.
 
 ## What's only tested
-- That the whole server, on every route, tells a student nothing about suspects, the tolerance, the course or another's sheet. The tests change each secret, and compare all that a student is sent. They use waiting, returned and accepted sheets, tolerances in both units, and two courses and none.
-- That a student who asks for a course is refused in the same words whether or not there is one.
-- That a course is saved whole through crashes and disk faults, and that one with a bad figure is refused.
-- That a visitor sees nothing of the camp.
-- That signing out, or the next person's signing in, leaves nothing of a course or of anyone's typing in the site's storage, and when "Sign out" warns. test/shared_browser.mjs reads all that the site has stored in Chromium. It doesn't look at the browser's own files on the disk.
-- That a version or a decision is saved unchanged, and just once, through lost replies, crashes, disk faults and power cuts.
-- That the exercises are listed newest first, that the first screen's counts are right, and that the results list nobody extra.
-- Reading bearings, a gap's azimuth, a course's own gap, refusing a decision after the tolerance has changed, people acting at once, and accounts.
-- That a version's file is of the version on show, its name, headings and remarks, and writing its cells as CSV. So too that its positions are close to plain trigonometry's, that its last row is as far from the start as the gap says, and that pressing "Download" leaves the sheet as it was.
-- That a leg's figures are whole in a form, and that the version on show is named in view, from 320 px up. That's measured in Chromium, with a touch screen and without, and a phone's own font may be a little wider.
-- Everything else on the page, including the plots, and the results' search and spreadsheet.
+`stet test --scripts` runs the tests, which need Node 22.15 or later, and Chromium. They try each of these on some inputs, and nothing proves them.
+- The whole server, on every route, tells a student nothing about suspects, the tolerance, the course or another's sheet. The tests change each secret, and compare all that a student is sent. They use waiting, returned and accepted sheets, tolerances in both units, and two courses and none.
+- A student who asks for a course is refused in the same words whether or not there is one.
+- A course is saved whole through crashes and disk faults, and one with a bad figure is refused.
+- A visitor sees nothing of the camp.
+- Signing out, or the next person's signing in, leaves nothing of a course or of anyone's typing in the site's storage, and "Sign out" warns when it should. test/shared_browser.mjs reads all that the site has stored in Chromium. It doesn't look at the browser's own files on the disk.
+- A loop or a course that was typed before an upgrade, and not saved, comes back in its form.
+- A version or a decision is saved unchanged, and just once, through lost replies, crashes, disk faults and power cuts.
+- The exercises are listed newest first, the first screen's counts are right, and the results list nobody extra.
+- Bearings are read as they were meant, and a gap's azimuth and a course's own gap are right.
+- A decision is refused once the tolerance has changed, and of several people who change the same thing at once, just one succeeds.
+- People can join, sign in, be invited and reset their passwords.
+- A version's file is of the version on show, has the right name, headings and remarks, and reads back as CSV. Its positions are close to plain trigonometry's, its last row is as far from the start as the gap says, and pressing "Download" leaves the sheet as it was.
+- From 320 px up, a leg's figures are whole in a form, and the version on show is named in view. That's measured in Chromium, with a touch screen and without, and a phone's own font may be a little wider.
+
+Everything else on the page is only tested too, including the plots, and the results' search and spreadsheet.
 
 That only instructors set someone else's name isn't proved either, but is checked on every change.
-
-A student has their own figures, so nothing stops them from trying a reversal themselves. The app never tells them which to try, or whether it would pass.
 
 ## Where things are
 - share/ has the bearings, the geometry and a course's type, which the page and the server both use.
 - src/ is the server. Start with suspects.stet and sheet.stet. matching.stet and comparison.stet check a version against a course. state.stet has the saved data and its rules, access.stet says who may see what, and privacy.stet proves that students learn no secret.
-- site/src/ is the page, which starts in app.stet.
+- site/src/ is the page, which starts in app.stet. Each file whose name ends in _screen or _screens has screens, and the rest have their parts. A student's form of legs is in entry.stet, and leg_form.stet has what it shares with a course's.
+- Tests are in the .tests files. Those that open the page against the server are in src/, and their helpers are in src/helpers/. test/ has scripts that run the built server.
 
 The page uses Stet's look, data_table, sortable, zoomable, tabs, dialog, toasts and icons. It leaves out these parts, which might seem to fit:
-- data_table's grid, for entering legs. A form keeps an unfinished loop through a reload, and explains each mistake beside its field.
-- diff_view, for comparing versions. It compares text, so a changed figure is struck through in the table of legs instead.
-- panes, for a plot beside its figures. They fill a fixed space, and these screens have to stack and scroll on a phone.
+- Legs are entered in a form, and not in data_table's grid. A form keeps an unfinished loop through a reload, and explains each mistake beside its field.
+- Versions aren't compared in diff_view, which compares text. A changed figure is struck through in the table of legs instead.
+- A plot and its figures aren't in panes, which fill a fixed space. These screens have to stack and scroll on a phone.
 
 ## Putting it online
 Stet's pages are experimental. A build from before courses may refuse data that this one has saved, so back it up before you upgrade.
