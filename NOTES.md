@@ -37,7 +37,7 @@ Devices:
 People:
 - One server is one camp, and its instructors share all of its exercises and sheets.
 - Anyone who can reach the server may join, with any email address. They then read every exercise's instructions and due time, appear in the results, and can hand in sheets.
-- A student who is made an instructor keeps their sheets, and hands in no more. They may read and change those exercises' tolerances and courses, and no record of a change is shown.
+- A student who is made an instructor keeps their sheets, which only other instructors can review, and hands in no more. They may read and change those exercises' tolerances and courses, and no record of a change is shown.
 
 Figures:
 - A bearing is an azimuth, such as 047.5, or a quadrant bearing, such as N47.5E, to a tenth of a degree. It's shown in the notation that it was written in, and 360 is 000. Declination turns the whole loop and leaves its gap the same size, so the app doesn't ask for it.

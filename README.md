@@ -119,7 +119,7 @@ How far each leg goes east and north is only tested. It uses sines to six decima
 - A version or a decision is saved unchanged, and just once, through lost replies, crashes, disk faults and power cuts.
 - The exercises are listed newest first, the first screen's counts are right, and the results list nobody extra.
 - Bearings are read as they were meant, and a gap's azimuth and a course's own gap are right.
-- A decision is refused once the tolerance has changed, and of several people who change the same thing at once, just one succeeds.
+- A decision is refused once the tolerance has changed, and of several people who change the same sheet or course at once, just one succeeds.
 - People can join, sign in, be invited and reset their passwords.
 - A version's file is of the version on show, has the right name, headings and remarks, and reads back as CSV. Its positions are close to plain trigonometry's, its last row is as far from the start as the gap says, and pressing "Download" leaves the sheet as it was.
 - From 320 px up, a leg's figures are whole in a form, and the version on show is named in view. That's measured in Chromium, with a touch screen and without, and a phone's own font may be a little wider.
